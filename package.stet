@@ -3,6 +3,9 @@ stet 55 sha384:26ddffcae810c9e652173bd82c143449b901fbec22662ef3d37be99e9c436ea6b
 // The rules for weights. They only compute, so they're granted nothing.
 folder src/reconcile restricted
 
+// The hauls' chains of versions, and their log on disk.
+folder src/chain trusted
+
 // All that this program may access. If its code needs more, stet check says what to add.
 limits src/main.stet
   may read args

@@ -1,0 +1,24 @@
+// What people enter in a logbook. These are the records that are saved, one for each entry.
+pub module
+
+import bytes { Bytes }
+import reconcile/tolerance { Percent }
+import reconcile/weights { Weights }
+
+pub type Degrees = Decimal(6)
+pub type Latitude = Degrees where -90 <= it <= 90, "has to be from -90 to 90"
+pub type Longitude = Degrees where -180 <= it <= 180, "has to be from -180 to 180"
+
+// When and where the gear was in the water.
+pub data Tow { gear_in: Moment, gear_out: Moment, latitude: Latitude, longitude: Longitude }
+  where gear_in < gear_out
+
+pub data Haul { tow: Tow, weights: Weights }
+
+// A log begins with its only `start`.
+pub type Event = start(tolerance: Percent) | haul(Haul)
+
+// The time is the laptop's, and is only shown. An entry's place in the log is what orders it.
+pub data Entry { recorded_at: Moment, event: Event }
+
+pub Entry is Bytes { is_saved = true }
