@@ -8,4 +8,5 @@ folder src/chain trusted
 
 // All that this program may access. If its code needs more, stet check says what to add.
 limits src/main.stet
-  may read args
+  may edit $1
+  only src/chain/journal may use files

@@ -1,0 +1,67 @@
+// The command line, and how the values on it are read.
+import cli
+import unicode
+import chain/entries { Haul, Latitude, Longitude, Tow }
+import reconcile/tolerance { Percent }
+import reconcile/weights { Kg, Species, Weights }
+
+// Keeps one fishing trip's logbook in FOLDER. Weights are whole kilograms, as in cod=120.
+pub data Arguments { folder: cli.File, command: Command }
+
+pub type Command =
+  | new(NewOptions)    // start the logbook for a trip
+  | haul(HaulOptions)  // log a haul at sea
+  | show               // list the hauls as they stand
+
+pub data NewOptions {
+  tolerance: Percent,  // how far a species may be from its landed weight
+}
+
+pub data HaulOptions {
+  gear_in: Moment,        // when the gear went in, as in 2027-01-07T06:30:00Z
+  gear_out: Moment,       // when it came out
+  latitude: Latitude,     // in decimal degrees, negative for south
+  longitude: Longitude,   // in decimal degrees, negative for west
+  weights: List<Weight>,  // the estimated catch, or none for an empty haul
+}
+  where gear_in < gear_out, "--gear-out has to be after --gear-in",
+    names_each_once(weights), "a species is listed twice"
+
+pub Arguments is cli.Cli { folder as "FOLDER", command as "COMMAND" }
+pub NewOptions is cli.Cli { tolerance as "--tolerance PERCENT" }
+
+pub HaulOptions is cli.Cli {
+  latitude as "--lat DEGREES", longitude as "--lon DEGREES", weights as "WEIGHT"
+}
+
+pub fn HaulOptions.haul(self) -> Haul {
+  tow = Tow { gear_in: @gear_in, gear_out: @gear_out, latitude: @latitude, longitude: @longitude }
+  Haul { tow, weights: by_species(@weights) }
+}
+
+pub data Weight { species: Species, kg: Kg }
+
+pub Weight is Shown {
+  fn text(self) -> Text { "{@species}={@kg}" }
+}
+
+pub Weight is FromText {
+  misfit = "must be a species and whole kilograms, as in cod=120"
+
+  fn read(text: Str) -> Weight? {
+    (name, digits) = text.cut('=')
+    Weight { species: try read_species(name), kg: try Kg.of(try (try digits).parse_digits(10)) }
+  }
+}
+
+// "COD" on a slip has to meet "Cod" in a haul, so a species is kept in one spelling.
+fn read_species(name: Str) -> Species? {
+  if name.chars.any(c => c == '=' or c.is_unsafe_to_print()) { return none }
+  Species.of(unicode.name_key(name))
+}
+
+fn by_species(weights: [Weight]) -> Weights {
+  Map.of(weights, weight => (weight.species, weight.kg))
+}
+
+fn names_each_once(weights: [Weight]) -> Bool { by_species(weights).size == weights.size }

@@ -1,0 +1,122 @@
+// Keeps a logbook in a folder, as a write-ahead log of its entries.
+//
+// The log is never checkpointed, since it's itself the record that an inspector reads. Each run
+// rebuilds the logbook by adding the entries again, so a log that breaks a rule won't open.
+pub module
+
+import bytes
+import io
+import reconcile/tolerance { Percent }
+import server/wal
+import ./entries { Entry, Event }
+import ./logbook { Logbook, Refusal }
+
+const log_name = "logbook"
+
+pub type StorageError = no_logbook | cannot_open(Text) | not_saved(Text) | maybe_saved(Text)
+
+// Says that an entry is on disk. `book` includes it.
+pub data Receipt { book: Logbook, event: Event, number: Int, is_repeat: Bool }
+
+// Makes a logbook, and its folder if need be. That can be repeated until it has a haul.
+pub fn create(folder: Path, tolerance: Percent) {
+  io.make_folders(folder) catch e { fail StorageError.not_saved("{e}") }
+  _lock = lock(folder, shared: false)
+  var found: Logbook? = none
+  var log = open(folder, edit found)
+  book =
+    found else return append(edit log, Entry { recorded_at: Clock.now(), event: :start(tolerance) })
+  if book.tolerance != tolerance or not book.hauls.is_empty() { fail Refusal.already_started }
+}
+
+// Adds the entry that `prepare` makes from the logbook as it stands, and returns once it's on disk.
+pub fn record<E>(folder: Path, prepare: fn(Logbook) -> Event fails E) -> Receipt {
+  // Nothing is saved that the logbook's rules haven't accepted.
+  claim before append(_, entry) { Logbook.add(_, entry) returned _ }
+
+  // A new entry only gets a receipt once it's synced.
+  claim if succeeds and not result.is_repeat { append returned _ }
+
+  _lock = lock(folder, shared: false)
+  read_records(folder, _ => true)  // Opening the log would make one in a folder that has none.
+  var found: Logbook? = none
+  var log = open(folder, edit found)
+  var book = found else fail StorageError.no_logbook
+  event = prepare(book)
+  if book.number_of(event) is some(number) {
+    return Receipt { book, event, number, is_repeat: true }
+  }
+
+  entry = Entry { recorded_at: Clock.now(), event }
+  number = book.add(entry)
+  append(edit log, entry)
+  Receipt { book, event, number, is_repeat: false }
+}
+
+// Reads a logbook without changing its files, so it works on a read-only copy.
+pub fn read(folder: Path) -> Logbook {
+  _lock = lock(folder, shared: true)
+  var found: Logbook? = none
+  read_records(folder, record => replay(edit found, record))
+  book = found else fail StorageError.no_logbook
+
+  // A writer that was killed may have left its entry unsynced, and whoever sees that entry won't
+  // make it again. A disk that can't sync mustn't keep anyone from reading what's on it, though.
+  io.sync_tree(folder) catch e {
+    Log.line("haulbook: the last entry may not be safe on disk: {e}")
+  }
+
+  book
+}
+
+// The log's own lock turns a second writer away. This one makes it wait its turn.
+fn lock(folder: Path, shared: Bool) -> io.Lock {
+  io.lock("{folder}/", shared: shared) catch e {
+    fail if e.reason is :missing {
+      StorageError.no_logbook
+    } else {
+      StorageError.cannot_open("{e}")
+    }
+  }
+}
+
+fn read_records(folder: Path, handle: fn([u8]) -> Bool) {
+  wal.read(folder, log_name, handle) catch e {
+    if e.cause is :missing { fail StorageError.no_logbook }
+    fail StorageError.cannot_open(e.operator_message())
+  }
+}
+
+// Opens the log for writing. If this succeeds, all that it replayed is safely on disk, even an
+// entry whose writer was killed before its sync.
+fn open(folder: Path, edit found: Logbook?) -> wal.BlockingLog {
+  var log = wal.open_blocking(folder, log_name, record => replay(edit found, record)) catch e {
+    fail StorageError.cannot_open(e.operator_message())
+  }
+
+  if not log.repair() { fail StorageError.not_saved("the disk is full or failing") }
+  log
+}
+
+fn append(edit log: wal.BlockingLog, entry: Entry) {
+  claim if succeeds { wal.BlockingLog.append returned _ }
+  claim before wal.BlockingLog.append(_, record) { record == bytes.encode(entry) }
+
+  log.append(bytes.encode(entry)) catch e {
+    if e.had_no_effect() { fail StorageError.not_saved(e.operator_message()) }
+    fail StorageError.maybe_saved(e.operator_message())
+  }
+}
+
+// Applies a saved record, or returns false if it can't be read or breaks a rule.
+fn replay(edit found: Logbook?, record: [u8]) -> Bool {
+  entry = bytes.try_decode<Entry>(record) else return false
+  if edit found is some(book) {
+    _ = book.add(entry) catch _ { return false }
+    return true
+  }
+
+  :start(tolerance) = entry.event else return false
+  found = Logbook.new(tolerance)
+  true
+}

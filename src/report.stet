@@ -1,0 +1,57 @@
+// What the commands print.
+import unicode
+import chain/entries { Tow }
+import chain/journal { Receipt }
+import chain/logbook { Logbook, Refusal }
+import reconcile/tolerance { Percent }
+import reconcile/weights { Weights, species_in, weight_of }
+
+pub fn started(tolerance: Percent) -> Text {
+  "confirmed: a logbook with a tolerance of {percent(tolerance)}\n"
+}
+
+pub fn confirmation(receipt: Receipt) -> Text {
+  subject = match receipt.event {
+    :start(tolerance) => return started(tolerance)
+    :haul(_) => "haul {receipt.number}"
+  }
+
+  "confirmed: {subject}{if receipt.is_repeat { ", which was already in the logbook" } else { "" }}\n"
+}
+
+pub fn refusal(reason: Refusal) -> Text {
+  match reason {
+    :already_started => "this folder already has a logbook, and each trip needs its own"
+    :same_tow(haul) => "haul {haul} has these times and this position, and stays as it was recorded"
+  }
+}
+
+// The latest version of each haul.
+pub fn hauls(book: Logbook) -> Text {
+  var rows: List<List<Text>> = [["version", "gear in", "gear out", "position", "kg"]]
+  for index, chain in book.hauls {
+    tow = chain.at_sea.tow
+    rows.push([
+      "{index + 1}.{chain.latest_version()}",
+      time_text(tow.gear_in),
+      time_text(tow.gear_out),
+      position(tow),
+      weight_list(chain.latest_weights()),
+    ])
+  }
+
+  unicode.format_table(rows, [])
+}
+
+fn percent(tolerance: Percent) -> Text { "{tolerance.text().without_trailing_zeros()}%" }
+
+fn time_text(moment: Moment) -> Text { "{moment}".replace(".000Z", "Z") }
+
+fn position(tow: Tow) -> Text {
+  "{tow.latitude.text().without_trailing_zeros()}, {tow.longitude.text().without_trailing_zeros()}"
+}
+
+fn weight_list(weights: Weights) -> Text {
+  if weights.is_empty() { return "nothing" }
+  species_in([weights]).map(species => "{species}={weight_of(weights, species)}").join(" ")
+}
