@@ -1,7 +1,7 @@
 // The command line, and how the values on it are read.
 import cli
 import unicode
-import chain/entries { Haul, Latitude, Longitude, Tow }
+import chain/entries { Correction, Haul, Latitude, Longitude, Slip, Tow, Words }
 import reconcile/tolerance { Percent }
 import reconcile/weights { Kg, Species, Weights }
 
@@ -11,6 +11,8 @@ pub data Arguments { folder: cli.File, command: Command }
 pub type Command =
   | new(NewOptions)    // start the logbook for a trip
   | haul(HaulOptions)  // log a haul at sea
+  | slip(SlipOptions)  // enter the buyer's landing slip, or correct it
+  | check              // compare the hauls with the slip, and exit with 1 unless they agree
   | show               // list the hauls as they stand
 
 pub data NewOptions {
@@ -27,6 +29,18 @@ pub data HaulOptions {
   where gear_in < gear_out, "--gear-out has to be after --gear-in",
     names_each_once(weights), "a species is listed twice"
 
+pub data SlipOptions {
+  buyer: Words,           // who weighed the catch
+  replaces: Int?,         // the number of the slip that this one corrects
+  by: Words?,             // who is correcting it
+  reason: Words?,         // why
+  weights: List<Weight>,  // the weighed catch
+}
+  where not weights.is_empty(), "a slip needs at least one species",
+    names_each_once(weights), "a species is listed twice",
+    (replaces is none) == (by is none) and (by is none) == (reason is none),
+    "--replaces, --by and --reason go together"
+
 pub Arguments is cli.Cli { folder as "FOLDER", command as "COMMAND" }
 pub NewOptions is cli.Cli { tolerance as "--tolerance PERCENT" }
 
@@ -34,9 +48,21 @@ pub HaulOptions is cli.Cli {
   latitude as "--lat DEGREES", longitude as "--lon DEGREES", weights as "WEIGHT"
 }
 
+pub SlipOptions is cli.Cli {
+  buyer as "--buyer NAME", replaces as "--replaces SLIP", by as "--by NAME", weights as "WEIGHT"
+}
+
 pub fn HaulOptions.haul(self) -> Haul {
   tow = Tow { gear_in: @gear_in, gear_out: @gear_out, latitude: @latitude, longitude: @longitude }
   Haul { tow, weights: by_species(@weights) }
+}
+
+pub fn SlipOptions.slip(self) -> Slip {
+  Slip { buyer: @buyer, landed: by_species(@weights), correction: @correction() }
+}
+
+fn SlipOptions.correction(self) -> Correction? {
+  Correction { replaces: try @replaces, by: try @by, reason: try @reason }
 }
 
 pub data Weight { species: Species, kg: Kg }

@@ -5,23 +5,40 @@ import cli
 import io
 import system
 import chain/journal { StorageError }
-import chain/logbook { Refusal }
+import chain/logbook { Logbook, Refusal }
+import reconcile/tolerance { disagreements }
 import ./arguments { Arguments, Command }
 import ./report
 
 const refused: u8 = 1
+const disagrees: u8 = 1
 const storage_failed: u8 = 3
 const output_lost: u8 = 4
 
-// Returns what to print. By then, any entry is on disk.
-fn run(folder: Path, command: Command) -> Text {
-  match command {
+data Outcome { output: Text, exit_code: u8 = 0 }
+
+// By the time that this returns, any entry is on disk.
+fn run(folder: Path, command: Command) -> Outcome {
+  output = match command {
     :new(options) => {
       journal.create(folder, options.tolerance)
       report.started(options.tolerance)
     }
     :haul(options) => report.confirmation(journal.record(folder, _ => :haul(options.haul())))
+    :slip(options) => report.confirmation(journal.record(folder, _ => :slip(options.slip())))
+    :check => return check_logbook(journal.read(folder))
     :show => report.hauls(journal.read(folder))
+  }
+
+  Outcome { output }
+}
+
+fn check_logbook(book: Logbook) -> Outcome {
+  latest = book.slips.last() else fail Refusal.not_landed
+  agrees = disagreements(book.latest_weights(), latest.slip.landed, book.tolerance).is_empty()
+  Outcome {
+    output: report.reconciliation(book, latest.slip),
+    exit_code: if agrees { 0 } else { disagrees },
   }
 }
 
@@ -40,16 +57,16 @@ fn complain(exit_code: u8, message: Str) -> u8 {
 
 fn main() -> u8 {
   given = cli.read<Arguments>("haulbook", reject_repeats: true) catch e { return cli.report(e) }
-  output = run(given.folder.path(), given.command) catch e {
+  outcome = run(given.folder.path(), given.command) catch e {
     return match e {
       Refusal(reason) => complain(refused, "refused: {report.refusal(reason)}")
       StorageError(problem) => complain(storage_failed, storage_message(problem))
     }
   }
 
-  io.write_stdout(output) catch e {
+  io.write_stdout(outcome.output) catch e {
     return complain(output_lost, "the command was carried out, but its output was lost: {e}")
   }
 
-  0
+  outcome.exit_code
 }

@@ -51,6 +51,14 @@ fn at_sea(scene: fn()) {
   })
 }
 
+// Goes on to a slip that has less cod than the hauls do, and more haddock.
+fn after_landing(scene: fn()) {
+  at_sea(() => {
+    expect ok("slip --buyer 'Quay Fish' cod=420 haddock=165") == "confirmed: slip 1\n"
+    scene()
+  })
+}
+
 test "confirmed hauls are there after a power cut" with scenarios {
   at_sea(() => {
     expect ok("haul {third_tow}") == "confirmed: haul 3\n"
@@ -140,4 +148,58 @@ test "what's shown after a crash is still there after a power cut" with scenario
     power_loss()
     expect ok("show") == shown
   })
+}
+
+test "check compares each species with the slip" with scenarios {
+  at_sea(() => {
+    expect_refused("check", "no landing slip has been entered")
+    _ = ok("haul {third_tow} ling=9 Sébaste=10")
+    _ = ok("slip --buyer Quay cod=420 Haddock=165 SÉBASTE=11 sole=4")
+    expect run_command("trip check") == CommandResult {
+      exit_code: 1,
+      stdout: """
+        slip 1, with a tolerance of 10%
+        species  logged  landed  allowed
+        cod         500     420  378 to 462  too high
+        haddock     120     165  149 to 181  too low
+        ling          9                      not on the slip
+        sole          0       4  4 to 4      too low
+        sébaste      10      11  10 to 12    agrees
+
+        """,
+    }
+  })
+}
+
+test "a slip needs hauls, and ends them" with scenarios {
+  on_laptop(() => {
+    start_logbook("10")
+    expect_refused("slip --buyer Quay cod=5", "this trip has no hauls to land")
+    _ = ok("haul {first_tow} cod=5")
+    expect_invalid("slip --buyer Quay", "at least one species")
+    expect_invalid("slip --buyer ' ' cod=5", "can't be blank")
+    expect_invalid("slip --buyer Quay cod=2 cod=3", "a species is listed twice")
+    _ = ok("slip --buyer Quay cod=5")
+    expect_refused(
+      "haul {second_tow}",
+      "this trip's catch has been landed, so it can't have more hauls",
+    )
+  })
+}
+
+test "a mistyped slip is corrected by one that names it" with scenarios {
+  correction = "slip --buyer Quay cod=480 --by office --reason typo --replaces"
+  after_landing(() => {
+    reason = "slip 1 is in force; to correct it, give --replaces 1"
+    expect_refused("slip --buyer Quay cod=480", reason)
+    expect_refused("{correction} 2", reason)
+    expect_invalid("slip --buyer Quay cod=480 --replaces 1", "go together")
+    expect ok("{correction} 1") == "confirmed: slip 2\n"
+    expect ok("{correction} 1") == "confirmed: slip 2, which was already in the logbook\n"
+    expect ok("check").contains("500     480  432 to 528  agrees")
+  })
+}
+
+test "whatever fails, a slip is saved whole or not at all" with scenarios {
+  at_sea(() => check_all_or_nothing("trip slip --buyer Quay cod=490", reads: ["trip check"]))
 }

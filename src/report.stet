@@ -1,10 +1,10 @@
 // What the commands print.
 import unicode
-import chain/entries { Tow }
+import chain/entries { Slip, Tow }
 import chain/journal { Receipt }
 import chain/logbook { Logbook, Refusal }
-import reconcile/tolerance { Percent }
-import reconcile/weights { Weights, species_in, weight_of }
+import reconcile/tolerance { Comparison, Percent, compare }
+import reconcile/weights { Weights, species_in, total_of, weight_of }
 
 pub fn started(tolerance: Percent) -> Text {
   "confirmed: a logbook with a tolerance of {percent(tolerance)}\n"
@@ -14,6 +14,7 @@ pub fn confirmation(receipt: Receipt) -> Text {
   subject = match receipt.event {
     :start(tolerance) => return started(tolerance)
     :haul(_) => "haul {receipt.number}"
+    :slip(_) => "slip {receipt.number}"
   }
 
   "confirmed: {subject}{if receipt.is_repeat { ", which was already in the logbook" } else { "" }}\n"
@@ -23,6 +24,10 @@ pub fn refusal(reason: Refusal) -> Text {
   match reason {
     :already_started => "this folder already has a logbook, and each trip needs its own"
     :same_tow(haul) => "haul {haul} has these times and this position, and stays as it was recorded"
+    :already_landed => "this trip's catch has been landed, so it can't have more hauls"
+    :no_hauls => "this trip has no hauls to land"
+    :not_landed => "no landing slip has been entered"
+    :wrong_slip(latest) => "slip {latest} is in force; to correct it, give --replaces {latest}"
   }
 }
 
@@ -41,6 +46,30 @@ pub fn hauls(book: Logbook) -> Text {
   }
 
   unicode.format_table(rows, [])
+}
+
+// Sets each species' total in the hauls beside its landed weight.
+pub fn reconciliation(book: Logbook, slip: Slip) -> Text {
+  logged = book.latest_weights()
+  var rows: List<List<Text>> = [["species", "logged", "landed", "allowed"]]
+  for species in species_in(logged + [slip.landed]) {
+    if slip.landed.get(species) is some(landed) {
+      found = compare(logged, species, landed, book.tolerance)
+      rows.push([species, "{found.logged}", "{landed}", allowed(found), verdict(found)])
+    } else {
+      rows.push([species, "{total_of(logged, species)}", "", "", "not on the slip"])
+    }
+  }
+
+  "slip {book.slips.size}, with a tolerance of {percent(book.tolerance)}\n"
+    + unicode.format_table(rows, [:left, :right, :right])
+}
+
+fn allowed(found: Comparison) -> Text { "{found.least} to {found.most}" }
+
+fn verdict(found: Comparison) -> Text {
+  if found.agrees() { return "agrees" }
+  if found.logged < found.least { "too low" } else { "too high" }
 }
 
 fn percent(tolerance: Percent) -> Text { "{tolerance.text().without_trailing_zeros()}%" }

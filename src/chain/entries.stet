@@ -15,8 +15,19 @@ pub data Tow { gear_in: Moment, gear_out: Moment, latitude: Latitude, longitude:
 
 pub data Haul { tow: Tow, weights: Weights }
 
+// A name or a reason, which an inspector will read.
+pub type Words = Text where it.chars.any(c => not c.is_space()), "can't be blank"
+
+pub type Landed = Weights where not it.is_empty()
+
+// Says which slip was entered wrongly, and who says so and why.
+pub data Correction { replaces: Int, by: Words, reason: Words }
+
+// The buyer's landing slip. Each one after the first is a correction.
+pub data Slip { buyer: Words, landed: Landed, correction: Correction? = none }
+
 // A log begins with its only `start`.
-pub type Event = start(tolerance: Percent) | haul(Haul)
+pub type Event = start(tolerance: Percent) | haul(Haul) | slip(Slip)
 
 // The time is the laptop's, and is only shown. An entry's place in the log is what orders it.
 pub data Entry { recorded_at: Moment, event: Event }

@@ -3,7 +3,7 @@ pub module
 
 import reconcile/tolerance { Percent }
 import reconcile/weights { Weights }
-import ./entries { Entry, Event, Haul }
+import ./entries { Entry, Event, Haul, Slip }
 
 // A haul and its versions. Version 1 is the entry made at sea.
 pub data Chain { at_sea: Haul, recorded_at: Moment }
@@ -11,8 +11,15 @@ pub data Chain { at_sea: Haul, recorded_at: Moment }
 pub fn Chain.latest_version(self) -> Int { 1 }
 pub fn Chain.latest_weights(self) -> Weights { @at_sea.weights }
 
-// Hauls are numbered from 1, in the order that they were entered.
-pub type Logbook { pub readonly tolerance: Percent, pub readonly hauls: List<Chain> = [] }
+pub data LoggedSlip { slip: Slip, recorded_at: Moment }
+
+// Hauls and slips are each numbered from 1, in the order that they were entered. The last slip is
+// the one in force.
+pub type Logbook {
+  pub readonly tolerance: Percent,
+  pub readonly hauls: List<Chain> = [],
+  pub readonly slips: List<LoggedSlip> = [],
+}
   // No haul is counted twice.
   claim every later in 0..@hauls.size {
     every earlier in 0..later { @hauls[earlier].at_sea.tow != @hauls[later].at_sea.tow }
@@ -23,6 +30,16 @@ pub type Logbook { pub readonly tolerance: Percent, pub readonly hauls: List<Cha
     @tolerance == old @tolerance and keeps_hauls(old @hauls, @hauls)
   }
 
+  // A slip that's corrected stays in the logbook.
+  claim every method { keeps_all(old @slips, @slips) }
+
+  // No haul is added once the catch has been landed.
+  claim every method { (old @slips).is_empty() or @hauls.size == (old @hauls).size }
+
+pub spec fn keeps_all<T: Exact>(before: [T], after: [T]) -> Bool {
+  before.size <= after.size and every at in 0..before.size { identical(after[at], before[at]) }
+}
+
 pub spec fn keeps_hauls(before: [Chain], after: [Chain]) -> Bool {
   before.size <= after.size and every at in 0..before.size {
     identical(after[at].at_sea, before[at].at_sea)
@@ -30,7 +47,13 @@ pub spec fn keeps_hauls(before: [Chain], after: [Chain]) -> Bool {
   }
 }
 
-pub type Refusal = already_started | same_tow(haul: Int)
+pub type Refusal =
+  | already_started
+  | same_tow(haul: Int)
+  | already_landed
+  | no_hauls
+  | not_landed
+  | wrong_slip(latest: Int)
 
 pub fn Logbook.new(tolerance: Percent) -> Logbook { Logbook { tolerance } }
 
@@ -43,6 +66,7 @@ pub fn Logbook.number_of(self, event: Event) -> Int? {
   index = match event {
     :start(_) => none
     :haul(haul) => @hauls.find_where(chain => chain.at_sea == haul)
+    :slip(slip) => @slips.find_where(logged => logged.slip == slip)
   }
 
   (try index) + 1
@@ -55,6 +79,7 @@ pub fn Logbook.add(edit self, entry: Entry) -> Int {
   match entry.event {
     :start(_) => fail Refusal.already_started
     :haul(haul) => @add_haul(haul, entry.recorded_at)
+    :slip(slip) => @add_slip(slip, entry.recorded_at)
   }
 }
 
@@ -64,10 +89,28 @@ fn Logbook.add_haul(edit self, haul: Haul, recorded_at: Moment) -> Int {
     result == @hauls.size and identical(@hauls[result - 1].at_sea, haul)
   }
 
+  if not @slips.is_empty() { fail Refusal.already_landed }
   if @hauls.find_where(chain => chain.at_sea.tow == haul.tow) is some(index) {
     fail Refusal.same_tow(index + 1)
   }
 
   @hauls.push(Chain { at_sea: haul, recorded_at })
   @hauls.size
+}
+
+fn Logbook.add_slip(edit self, slip: Slip, recorded_at: Moment) -> Int {
+  claim if fails { identical(self, old self) }
+  claim if succeeds {
+    result == @slips.size and identical(@slips[result - 1].slip, slip)
+  }
+
+  if @hauls.is_empty() { fail Refusal.no_hauls }
+  if @slips.is_empty() {
+    if slip.correction is not none { fail Refusal.not_landed }
+  } else if slip.correction?.replaces != @slips.size {
+    fail Refusal.wrong_slip(@slips.size)
+  }
+
+  @slips.push(LoggedSlip { slip, recorded_at })
+  @slips.size
 }
