@@ -1,6 +1,6 @@
 // What the commands print.
 import unicode
-import chain/entries { Slip, Tow }
+import chain/entries { Amendment, Revision, Slip, Tow }
 import chain/journal { Receipt }
 import chain/logbook { Logbook, Refusal }
 import reconcile/tolerance { Comparison, Percent, compare }
@@ -15,6 +15,7 @@ pub fn confirmation(receipt: Receipt) -> Text {
     :start(tolerance) => return started(tolerance)
     :haul(_) => "haul {receipt.number}"
     :slip(_) => "slip {receipt.number}"
+    :amendment(amendment) => "amendment {receipt.number} ({new_versions(amendment)})"
   }
 
   "confirmed: {subject}{if receipt.is_repeat { ", which was already in the logbook" } else { "" }}\n"
@@ -28,7 +29,21 @@ pub fn refusal(reason: Refusal) -> Text {
     :no_hauls => "this trip has no hauls to land"
     :not_landed => "no landing slip has been entered"
     :wrong_slip(latest) => "slip {latest} is in force; to correct it, give --replaces {latest}"
+    :no_such_haul(haul) => "there's no haul {haul}"
+    :not_latest(haul, named, latest) =>
+      "haul {haul} is at version {haul}.{latest}, not {haul}.{named}"
+    :outside_tolerance(outside) => outside
+      .map(found => "{found.species} would total {found.logged} kg, and has to be {allowed(found)}")
+      .join("; ")
   }
+}
+
+fn new_versions(amendment: Amendment) -> Text {
+  amendment.revisions.map((haul, revision) => succession(haul, revision)).join(", ")
+}
+
+fn succession(haul: Int, revision: Revision) -> Text {
+  "{haul}.{revision.replaces + 1} replaces {haul}.{revision.replaces}"
 }
 
 // The latest version of each haul.

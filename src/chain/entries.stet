@@ -26,8 +26,17 @@ pub data Correction { replaces: Int, by: Words, reason: Words }
 // The buyer's landing slip. Each one after the first is a correction.
 pub data Slip { buyer: Words, landed: Landed, correction: Correction? = none }
 
+// A new version of a haul, which names the version that it replaces.
+pub data Revision { replaces: Int, weights: Weights }
+
+// Revisions by their haul's number. A Map can't give one haul two new versions at once.
+pub type Revisions = Map<Int, Revision> where not it.is_empty()
+
+// It often takes changes to several hauls to reconcile a slip, so they're saved as one record.
+pub data Amendment { by: Words, reason: Words, revisions: Revisions }
+
 // A log begins with its only `start`.
-pub type Event = start(tolerance: Percent) | haul(Haul) | slip(Slip)
+pub type Event = start(tolerance: Percent) | haul(Haul) | slip(Slip) | amendment(Amendment)
 
 // The time is the laptop's, and is only shown. An entry's place in the log is what orders it.
 pub data Entry { recorded_at: Moment, event: Event }

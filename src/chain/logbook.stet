@@ -1,40 +1,79 @@
 // One trip's logbook in memory, and the rules for what may be added to it.
 pub module
 
-import reconcile/tolerance { Percent }
+import reconcile/tolerance { Comparison, Percent, all_agree, disagreements }
 import reconcile/weights { Weights }
-import ./entries { Entry, Event, Haul, Slip }
+import ./entries { Amendment, Entry, Event, Haul, Revision, Revisions, Slip }
 
-// A haul and its versions. Version 1 is the entry made at sea.
-pub data Chain { at_sea: Haul, recorded_at: Moment }
+// A haul and its versions. Version 1 is the entry made at sea, and revisions[0] is version 2.
+pub data Chain { at_sea: Haul, recorded_at: Moment, revisions: List<Revision> = [] }
 
-pub fn Chain.latest_version(self) -> Int { 1 }
-pub fn Chain.latest_weights(self) -> Weights { @at_sea.weights }
+pub fn Chain.latest_version(self) -> Int { @revisions.size + 1 }
+
+pub fn Chain.latest_weights(self) -> Weights {
+  claim if @revisions.is_empty() {
+    identical(result, @at_sea.weights)
+  } else {
+    identical(result, @revisions[@revisions.size - 1].weights)
+  }
+
+  if @revisions.last() is some(revision) { revision.weights } else { @at_sea.weights }
+}
 
 pub data LoggedSlip { slip: Slip, recorded_at: Moment }
 
-// Hauls and slips are each numbered from 1, in the order that they were entered. The last slip is
-// the one in force.
+// `slip` is the number of the slip that it was reconciled with.
+pub data LoggedAmendment { amendment: Amendment, recorded_at: Moment, slip: Int }
+
+// Hauls, slips and amendments are each numbered from 1, in the order that they were entered. The
+// last slip is the one in force.
 pub type Logbook {
   pub readonly tolerance: Percent,
   pub readonly hauls: List<Chain> = [],
   pub readonly slips: List<LoggedSlip> = [],
+  pub readonly amendments: List<LoggedAmendment> = [],
 }
   // No haul is counted twice.
   claim every later in 0..@hauls.size {
     every earlier in 0..later { @hauls[earlier].at_sea.tow != @hauls[later].at_sea.tow }
   }
 
-  // Whatever is entered, the tolerance and the entries made at sea stay as they were recorded.
+  // Each version replaces the one just before it, so a chain never forks or loops.
+  claim every chain in @hauls {
+    every at in 0..chain.revisions.size { chain.revisions[at].replaces == at + 1 }
+  }
+
+  // A haul's later versions are just those that the amendments gave it. So each has an author and
+  // a reason, and no two amendments replace the same version.
+  claim every at in 0..@hauls.size {
+    identical(@hauls[at].revisions, revisions_of(@amendments, at + 1))
+  }
+
+  // Nothing is amended before landing.
+  claim @amendments.is_empty() or not @slips.is_empty()
+
+  // Whatever is entered, the tolerance and every version of every haul stay as they were recorded.
   claim every method {
     @tolerance == old @tolerance and keeps_hauls(old @hauls, @hauls)
   }
 
-  // A slip that's corrected stays in the logbook.
-  claim every method { keeps_all(old @slips, @slips) }
+  // So does every amendment, and a slip that has been corrected.
+  claim every method {
+    keeps_all(old @amendments, @amendments) and keeps_all(old @slips, @slips)
+  }
 
   // No haul is added once the catch has been landed.
   claim every method { (old @slips).is_empty() or @hauls.size == (old @hauls).size }
+
+pub spec fn revisions_of(amendments: [LoggedAmendment], haul: Int) -> List<Revision> {
+  amendments.filter_map(logged => logged.amendment.revisions.get(haul))
+}
+
+pub spec fn names_latest(hauls: [Chain], revisions: Revisions) -> Bool {
+  every haul, revision in revisions {
+    1 <= haul <= hauls.size and revision.replaces == hauls[haul - 1].revisions.size + 1
+  }
+}
 
 pub spec fn keeps_all<T: Exact>(before: [T], after: [T]) -> Bool {
   before.size <= after.size and every at in 0..before.size { identical(after[at], before[at]) }
@@ -44,6 +83,7 @@ pub spec fn keeps_hauls(before: [Chain], after: [Chain]) -> Bool {
   before.size <= after.size and every at in 0..before.size {
     identical(after[at].at_sea, before[at].at_sea)
       and after[at].recorded_at == before[at].recorded_at
+      and keeps_all(before[at].revisions, after[at].revisions)
   }
 }
 
@@ -54,6 +94,9 @@ pub type Refusal =
   | no_hauls
   | not_landed
   | wrong_slip(latest: Int)
+  | no_such_haul(haul: Int)
+  | not_latest(haul: Int, named: Int, latest: Int)
+  | outside_tolerance(List<Comparison>)
 
 pub fn Logbook.new(tolerance: Percent) -> Logbook { Logbook { tolerance } }
 
@@ -67,6 +110,7 @@ pub fn Logbook.number_of(self, event: Event) -> Int? {
     :start(_) => none
     :haul(haul) => @hauls.find_where(chain => chain.at_sea == haul)
     :slip(slip) => @slips.find_where(logged => logged.slip == slip)
+    :amendment(amendment) => @amendments.find_where(logged => logged.amendment == amendment)
   }
 
   (try index) + 1
@@ -76,10 +120,37 @@ pub fn Logbook.number_of(self, event: Event) -> Int? {
 pub fn Logbook.add(edit self, entry: Entry) -> Int {
   claim if fails { identical(self, old self) }
 
+  // An amendment is accepted only if the hauls then agree with the slip in force.
+  claim if succeeds and entry.event is :amendment(_) {
+    @slips.last() is some(in_force)
+      and all_agree(@latest_weights(), in_force.slip.landed, @tolerance)
+  }
+
+  // It's accepted exactly when there's a slip, it names the latest versions and it reconciles.
+  claim if entry.event is :amendment(amendment) {
+    succeeds
+      == ((old @slips).last() is some(in_force)
+        and names_latest(old @hauls, amendment.revisions)
+        and all_agree(
+          weights_after(old @hauls, amendment.revisions),
+          in_force.slip.landed,
+          @tolerance,
+        ))
+  }
+
+  // It's recorded as it was given, and nothing else adds an amendment.
+  claim if succeeds and entry.event is :amendment(amendment) {
+    result == @amendments.size == (old @amendments).size + 1
+      and identical(@amendments[result - 1].amendment, amendment)
+  } else {
+    identical(@amendments, old @amendments)
+  }
+
   match entry.event {
     :start(_) => fail Refusal.already_started
     :haul(haul) => @add_haul(haul, entry.recorded_at)
     :slip(slip) => @add_slip(slip, entry.recorded_at)
+    :amendment(amendment) => @add_amendment(amendment, entry.recorded_at)
   }
 }
 
@@ -113,4 +184,45 @@ fn Logbook.add_slip(edit self, slip: Slip, recorded_at: Moment) -> Int {
 
   @slips.push(LoggedSlip { slip, recorded_at })
   @slips.size
+}
+
+fn Logbook.add_amendment(edit self, amendment: Amendment, recorded_at: Moment) -> Int {
+  claim if fails { identical(self, old self) }
+
+  in_force = @slips.last() else fail Refusal.not_landed
+  check_names_latest(@hauls, amendment.revisions)
+  outside =
+    disagreements(weights_after(@hauls, amendment.revisions), in_force.slip.landed, @tolerance)
+  if not outside.is_empty() { fail Refusal.outside_tolerance(outside) }
+
+  extend_chains(edit @hauls, amendment.revisions)
+  @amendments.push(LoggedAmendment { amendment, recorded_at, slip: @slips.size })
+  @amendments.size
+}
+
+fn check_names_latest(hauls: [Chain], revisions: Revisions) {
+  claim succeeds == names_latest(hauls, revisions)
+
+  for haul, revision in revisions {
+    if not 1 <= haul <= hauls.size { fail Refusal.no_such_haul(haul) }
+    latest = hauls[haul - 1].latest_version()
+    if revision.replaces != latest { fail Refusal.not_latest(haul, revision.replaces, latest) }
+  }
+}
+
+// What each haul would weigh if the revisions were accepted.
+fn weights_after(hauls: [Chain], revisions: Revisions) -> List<Weights> {
+  List.filled_by(hauls.size, at => {
+    if revisions.get(at + 1) is some(revision) {
+      revision.weights
+    } else {
+      hauls[at].latest_weights()
+    }
+  })
+}
+
+fn extend_chains(edit hauls: List<Chain>, revisions: Revisions) {
+  for at in 0..hauls.size {
+    if revisions.get(at + 1) is some(revision) { hauls[at].revisions.push(revision) }
+  }
 }
