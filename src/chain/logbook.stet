@@ -10,6 +10,11 @@ pub data Chain { at_sea: Haul, recorded_at: Moment, revisions: List<Revision> = 
 
 pub fn Chain.latest_version(self) -> Int { @revisions.size + 1 }
 
+pub fn Chain.weights_at(self, version: Int) -> Weights? {
+  if not 1 <= version <= @latest_version() { return none }
+  if version == 1 { @at_sea.weights } else { @revisions[version - 2].weights }
+}
+
 pub fn Chain.latest_weights(self) -> Weights {
   claim if @revisions.is_empty() {
     identical(result, @at_sea.weights)
@@ -99,6 +104,11 @@ pub type Refusal =
   | outside_tolerance(List<Comparison>)
 
 pub fn Logbook.new(tolerance: Percent) -> Logbook { Logbook { tolerance } }
+
+pub fn Logbook.chain(self, haul: Int) -> read Chain {
+  if not 1 <= haul <= @hauls.size { fail Refusal.no_such_haul(haul) }
+  @hauls[haul - 1]
+}
 
 // Each haul's weights, as its latest version has them.
 pub fn Logbook.latest_weights(self) -> List<Weights> { @hauls.map(chain => chain.latest_weights()) }

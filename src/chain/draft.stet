@@ -1,0 +1,104 @@
+// Turns the changes that someone asks for into new versions of the hauls that they name.
+//
+// A draft depends only on the versions that are named, which never change. So the same request
+// always gives the same amendment, and the logbook can tell when it's a repeat.
+pub module
+
+import reconcile/changes
+import reconcile/weights { Kg, Species, Weights, species_in, weight_of }
+import ./entries { Revision, Revisions }
+import ./logbook { Logbook, Refusal }
+
+pub data Version { haul: Int, number: Int }
+
+pub Version is Shown {
+  fn text(self) -> Text { "{@haul}.{@number}" }
+}
+
+pub Version is FromText {
+  misfit = "must be a haul and its version, as in 3.1"
+
+  fn read(text: Str) -> Version? {
+    (haul, number) = text.cut('.')
+    Version { haul: try haul.parse_digits(10), number: try (try number).parse_digits(10) }
+  }
+}
+
+pub type Change =
+  | move(source: Version, target: Version, species: Species, kg: Kg)
+  | reclassify(version: Version, wrong: Species, right: Species, kg: Kg)
+  | set(version: Version, species: Species, kg: Kg)
+
+pub type DraftError =
+  | no_such_version(Version)
+  | two_versions(haul: Int)
+  | same_haul(haul: Int)
+  | same_species(Species)
+  | bad_weight(haul: Int, changes.WeightError)
+  | unchanged(haul: Int)
+
+// The new versions so far, by their haul's number.
+type Draft = Map<Int, Revision>
+
+// Makes the changes in order, each to the result of those before it.
+pub fn revise(book: Logbook, requested: [Change]) -> Revisions {
+  require not requested.is_empty()
+
+  var draft = Draft()
+  for change in requested { apply(edit draft, book, change) }
+  for haul, revision in draft {
+    before = saved_weights(book, Version { haul, number: revision.replaces })
+    if changed_species(before, revision.weights).is_empty() { fail DraftError.unchanged(haul) }
+  }
+
+  draft
+}
+
+pub fn changed_species(before: Weights, after: Weights) -> List<Species> {
+  species_in([before, after])
+    .filter(species => weight_of(before, species) != weight_of(after, species))
+}
+
+fn apply(edit draft: Draft, book: Logbook, change: Change) {
+  match change {
+    :move(source, target, species, kg) => {
+      if source.haul == target.haul { fail DraftError.same_haul(source.haul) }
+      var giver = drafted(draft, book, source), taker = drafted(draft, book, target)
+      changes.move(edit giver.weights, edit taker.weights, species, kg) catch e {
+        fail DraftError.bad_weight(
+          if e is :too_little(_, _) { source.haul } else { target.haul },
+          e,
+        )
+      }
+
+      draft[source.haul] = giver
+      draft[target.haul] = taker
+    }
+    :reclassify(version, wrong, right, kg) => {
+      if wrong == right { fail DraftError.same_species(wrong) }
+      var revision = drafted(draft, book, version)
+      changes.reclassify(edit revision.weights, wrong, right, kg) catch e {
+        fail DraftError.bad_weight(version.haul, e)
+      }
+
+      draft[version.haul] = revision
+    }
+    :set(version, species, kg) => {
+      var revision = drafted(draft, book, version)
+      changes.set(edit revision.weights, species, kg)
+      draft[version.haul] = revision
+    }
+  }
+}
+
+// Returns the revision that replaces this version, with any changes that it has had so far.
+fn drafted(draft: Draft, book: Logbook, version: Version) -> Revision {
+  revision = draft.get(version.haul)
+    else return Revision { replaces: version.number, weights: saved_weights(book, version) }
+  if revision.replaces != version.number { fail DraftError.two_versions(version.haul) }
+  revision
+}
+
+fn saved_weights(book: Logbook, version: Version) -> Weights {
+  book.chain(version.haul).weights_at(version.number) else fail DraftError.no_such_version(version)
+}
