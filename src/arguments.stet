@@ -1,6 +1,7 @@
 // The command line, and how the values on it are read.
 import cli
 import unicode
+import chain/draft { Change, Version }
 import chain/entries { Correction, Haul, Latitude, Longitude, Slip, Tow, Words }
 import reconcile/tolerance { Percent }
 import reconcile/weights { Kg, Species, Weights }
@@ -9,11 +10,12 @@ import reconcile/weights { Kg, Species, Weights }
 pub data Arguments { folder: cli.File, command: Command }
 
 pub type Command =
-  | new(NewOptions)    // start the logbook for a trip
-  | haul(HaulOptions)  // log a haul at sea
-  | slip(SlipOptions)  // enter the buyer's landing slip, or correct it
-  | check              // compare the hauls with the slip, and exit with 1 unless they agree
-  | show               // list the hauls as they stand
+  | new(NewOptions)      // start the logbook for a trip
+  | haul(HaulOptions)    // log a haul at sea
+  | slip(SlipOptions)    // enter the buyer's landing slip, or correct it
+  | amend(AmendOptions)  // revise hauls so that they agree with the slip
+  | check                // compare the hauls with the slip, and exit with 1 unless they agree
+  | show                 // list the hauls as they stand
 
 pub data NewOptions {
   tolerance: Percent,  // how far a species may be from its landed weight
@@ -41,6 +43,17 @@ pub data SlipOptions {
     (replaces is none) == (by is none) and (by is none) == (reason is none),
     "--replaces, --by and --reason go together"
 
+pub data AmendOptions {
+  by: Words,      // who is amending the logbook
+  reason: Words,  // why, for an inspector to read
+  changes: List<ChangeOption>,
+} where not changes.is_empty(), "an amendment needs a --move, a --reclassify or a --set"
+
+pub type ChangeOption =
+  | move(Version, Version, Weight)            // move weight between hauls: 1.1 2.1 cod=40
+  | reclassify(Version, Weight, SpeciesName)  // correct a species: 1.1 cod=40 haddock
+  | set(Version, Weight)                      // correct a weight: 1.1 cod=260
+
 pub Arguments is cli.Cli { folder as "FOLDER", command as "COMMAND" }
 pub NewOptions is cli.Cli { tolerance as "--tolerance PERCENT" }
 
@@ -50,6 +63,14 @@ pub HaulOptions is cli.Cli {
 
 pub SlipOptions is cli.Cli {
   buyer as "--buyer NAME", replaces as "--replaces SLIP", by as "--by NAME", weights as "WEIGHT"
+}
+
+pub AmendOptions is cli.Cli { by as "--by NAME" }
+
+pub ChangeOption is cli.Cli {
+  move as "--move FROM TO WEIGHT",
+  reclassify as "--reclassify VERSION WEIGHT SPECIES",
+  set as "--set VERSION WEIGHT"
 }
 
 pub fn HaulOptions.haul(self) -> Haul {
@@ -63,6 +84,27 @@ pub fn SlipOptions.slip(self) -> Slip {
 
 fn SlipOptions.correction(self) -> Correction? {
   Correction { replaces: try @replaces, by: try @by, reason: try @reason }
+}
+
+pub fn ChangeOption.change(self) -> Change {
+  match self {
+    :move(source, target, weight) => :move(source, target, weight.species, weight.kg)
+    :reclassify(version, weight, right) =>
+      :reclassify(version, weight.species, right.species, weight.kg)
+    :set(version, weight) => :set(version, weight.species, weight.kg)
+  }
+}
+
+pub data SpeciesName { species: Species }
+
+pub SpeciesName is Shown {
+  fn text(self) -> Text { @species }
+}
+
+pub SpeciesName is FromText {
+  misfit = "must be a species, as in haddock"
+
+  fn read(text: Str) -> SpeciesName? { SpeciesName { species: try read_species(text) } }
 }
 
 pub data Weight { species: Species, kg: Kg }

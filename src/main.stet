@@ -4,10 +4,12 @@
 import cli
 import io
 import system
+import chain/draft { DraftError }
+import chain/entries { Amendment, Event }
 import chain/journal { StorageError }
 import chain/logbook { Logbook, Refusal }
 import reconcile/tolerance { disagreements }
-import ./arguments { Arguments, Command }
+import ./arguments { AmendOptions, Arguments, Command }
 import ./report
 
 const refused: u8 = 1
@@ -26,11 +28,17 @@ fn run(folder: Path, command: Command) -> Outcome {
     }
     :haul(options) => report.confirmation(journal.record(folder, _ => :haul(options.haul())))
     :slip(options) => report.confirmation(journal.record(folder, _ => :slip(options.slip())))
+    :amend(options) => report.confirmation(journal.record(folder, book => amendment(book, options)))
     :check => return check_logbook(journal.read(folder))
     :show => report.hauls(journal.read(folder))
   }
 
   Outcome { output }
+}
+
+fn amendment(book: Logbook, options: AmendOptions) -> Event {
+  revisions = draft.revise(book, options.changes.map(option => option.change()))
+  :amendment(Amendment { by: options.by, reason: options.reason, revisions })
 }
 
 fn check_logbook(book: Logbook) -> Outcome {
@@ -60,6 +68,7 @@ fn main() -> u8 {
   outcome = run(given.folder.path(), given.command) catch e {
     return match e {
       Refusal(reason) => complain(refused, "refused: {report.refusal(reason)}")
+      DraftError(problem) => complain(refused, "refused: {report.draft_error(problem)}")
       StorageError(problem) => complain(storage_failed, storage_message(problem))
     }
   }

@@ -203,3 +203,70 @@ test "a mistyped slip is corrected by one that names it" with scenarios {
 test "whatever fails, a slip is saved whole or not at all" with scenarios {
   at_sea(() => check_all_or_nothing("trip slip --buyer Quay cod=490", reads: ["trip check"]))
 }
+
+const amend = "amend --by Ann --reason 'the scales'"
+const reconciling = "--reclassify 1.1 cod=40 Haddock --set 2.1 cod=170"
+
+test "an amendment that reconciles the slip is confirmed, and survives a power cut" with scenarios {
+  after_landing(() => {
+    expect ok("{amend} {reconciling}")
+      == "confirmed: amendment 1 (1.2 replaces 1.1, 2.2 replaces 2.1)\n"
+    expect ok("{amend} --move 2.2 1.2 cod=10")
+      == "confirmed: amendment 2 (2.3 replaces 2.2, 1.3 replaces 1.2)\n"
+    power_loss()
+    expect ok("show") == """
+      version  gear in               gear out              position     kg
+      1.3      2027-01-04T06:00:00Z  2027-01-04T09:30:00Z  57.25, -1.5  cod=270 haddock=120
+      2.3      2027-01-04T11:00:00Z  2027-01-04T15:00:00Z  57.4, -1.12  cod=160 haddock=40
+
+      """
+    expect ok("check").contains("430     420  378 to 462  agrees")
+  })
+}
+
+test "an amendment has to reconcile every species, even those that it doesn't touch"
+    with scenarios {
+  after_landing(() => {
+    haddock = "haddock would total 120 kg, and has to be 149 to 181"
+    expect_refused("{amend} --set 1.1 cod=220", haddock)
+    expect_refused(
+      "{amend} --move 1.1 2.1 cod=5",
+      "cod would total 500 kg, and has to be 378 to 462; {haddock}",
+    )
+  })
+}
+
+test "a version is replaced only once" with scenarios {
+  after_landing(() => {
+    _ = ok("{amend} {reconciling}")
+    expect ok("{amend} {reconciling}").ends_with("which was already in the logbook\n")
+    expect_refused("{amend} --reclassify 1.1 cod=41 haddock", "haul 1 is at version 1.2, not 1.1")
+    expect_refused("{amend} --set 1.3 cod=250", "there's no version 1.3")
+  })
+}
+
+test "an amendment that makes no sense is turned away" with scenarios {
+  at_sea(() => {
+    expect_refused("{amend} {reconciling}", "no landing slip has been entered")
+    expect_refused("{amend} --set 3.1 cod=1", "there's no haul 3")
+    expect_refused("{amend} --move 2.1 1.1 cod=201", "haul 2 has only 200 kg of cod")
+    expect_invalid(amend, "an amendment needs a --move")
+    expect_invalid("{amend} --set 1 cod=1", "as in 3.1")
+    expect_invalid("{amend} --reclassify 1.1 cod=1 hake=1", "as in haddock")
+    expect_invalid("amend --by Ann --reason '' {reconciling}", "can't be blank")
+  })
+}
+
+test "whatever fails, an amendment revises all of its hauls or none" with scenarios {
+  after_landing(() => check_all_or_nothing("trip {amend} {reconciling}", reads: ["trip show"]))
+}
+
+// The second amendment would fork haul 1's chain, and the corrected slip would rule the first out.
+test "the skipper and the office, working at once, act as if one went first" with scenarios {
+  other = each(
+    "trip amend --by office --reason rival --reclassify 1.1 cod=50 haddock",
+    "trip slip --buyer Quay cod=900 --replaces 1 --by office --reason typo",
+    "trip check",
+  )
+  after_landing(() => check_concurrent("trip {amend} {reconciling}", other, reads: ["trip show"]))
+}

@@ -1,5 +1,6 @@
 // What the commands print.
 import unicode
+import chain/draft { DraftError }
 import chain/entries { Amendment, Revision, Slip, Tow }
 import chain/journal { Receipt }
 import chain/logbook { Logbook, Refusal }
@@ -35,6 +36,18 @@ pub fn refusal(reason: Refusal) -> Text {
     :outside_tolerance(outside) => outside
       .map(found => "{found.species} would total {found.logged} kg, and has to be {allowed(found)}")
       .join("; ")
+  }
+}
+
+pub fn draft_error(problem: DraftError) -> Text {
+  match problem {
+    :no_such_version(version) => "there's no version {version}"
+    :two_versions(haul) => "the changes name two versions of haul {haul}"
+    :same_haul(haul) => "weight can't be moved from haul {haul} to itself"
+    :same_species(species) => "{species} can't be reclassified as itself"
+    :bad_weight(haul, :too_little(species, has)) => "haul {haul} has only {has} kg of {species}"
+    :bad_weight(haul, :too_much(species)) => "haul {haul} would have too much {species} to count"
+    :unchanged(haul) => "the changes leave haul {haul} as it was"
   }
 }
 

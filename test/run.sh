@@ -21,3 +21,8 @@ expect 0 confirmed new --tolerance 10
 expect 0 'confirmed: haul 1' haul --gear-in 2027-01-04T06:00:00Z --gear-out 2027-01-04T09:30:00Z \
   --lat 57.25 --lon -1.5 cod=300 haddock=80
 expect 0 'cod=300 haddock=80' show
+expect 0 'confirmed: slip 1' slip --buyer Quay cod=250 haddock=120
+expect 1 'too high' check
+expect 1 'haddock would total 80 kg' amend --by Ann --reason scales --set 1.1 cod=250
+expect 0 '1.2 replaces 1.1' amend --by Ann --reason scales --reclassify 1.1 cod=40 haddock
+expect 0 agrees check
