@@ -16,6 +16,7 @@ pub type Command =
   | amend(AmendOptions)  // revise hauls so that they agree with the slip
   | check                // compare the hauls with the slip, and exit with 1 unless they agree
   | show                 // list the hauls as they stand
+  | history(haul: Int?)  // show every version of one haul or of all, and why it changed
 
 pub data NewOptions {
   tolerance: Percent,  // how far a species may be from its landed weight

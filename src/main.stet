@@ -10,6 +10,7 @@ import chain/journal { StorageError }
 import chain/logbook { Logbook, Refusal }
 import reconcile/tolerance { disagreements }
 import ./arguments { AmendOptions, Arguments, Command }
+import ./history
 import ./report
 
 const refused: u8 = 1
@@ -31,6 +32,7 @@ fn run(folder: Path, command: Command) -> Outcome {
     :amend(options) => report.confirmation(journal.record(folder, book => amendment(book, options)))
     :check => return check_logbook(journal.read(folder))
     :show => report.hauls(journal.read(folder))
+    :history(haul) => history.describe(journal.read(folder), haul)
   }
 
   Outcome { output }

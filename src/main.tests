@@ -1,7 +1,8 @@
 // These tests run the real main on a simulated machine.
+import time
 import server/scenarios {
-  CommandResult, check_all_or_nothing, check_concurrent, power_loss, read_file, run_command,
-  write_file,
+  CommandResult, check_all_or_nothing, check_concurrent, checkpoint, power_loss, read_file,
+  run_command, write_file,
 }
 
 const first_tow =
@@ -269,4 +270,60 @@ test "the skipper and the office, working at once, act as if one went first" wit
     "trip check",
   )
   after_landing(() => check_concurrent("trip {amend} {reconciling}", other, reads: ["trip show"]))
+}
+
+// Puts TIME in place of each time that came from the simulated laptop's clock.
+fn without_clock(text: Str) -> Text {
+  today = "{time.date(Moment.from_ms(checkpoint().at))}T"
+  text.lines()
+    .map(line => if line.cut_text(today) is (start, some(_)) {
+      "{start}TIME\n"
+    } else {
+      "{line}\n"
+    })
+    .join("")
+}
+
+test "history shows every version of a haul, who made it and why" with scenarios {
+  after_landing(() => {
+    _ = ok("{amend} {reconciling}")
+    _ = ok("slip --buyer 'Quay Fish' cod=402 haddock=165 --replaces 1 --by office --reason typo")
+    _ = ok("amend --by office --reason 'one\nline' --set 1.2 cod=0 --set 2.2 cod=400")
+    _ = ok("{amend} --set 1.3 ling=3")
+    expect without_clock(ok("history 1")) == """
+      tolerance: 10%
+
+      haul 1  2027-01-04T06:00:00Z to 2027-01-04T09:30:00Z, at 57.25, -1.5
+        1.1   recorded at sea, TIME
+              kg: cod=300 haddock=80
+        1.2   replaces 1.1, TIME
+              amendment 1 by Ann, reconciled with slip 1
+              reason: the scales
+              changed: cod 300 -> 260, haddock 80 -> 120
+              together with: 2.2
+              kg: cod=260 haddock=120
+        1.3   replaces 1.2, TIME
+              amendment 2 by office, reconciled with slip 2
+              reason: one\u{FFFD}line
+              changed: cod 260 -> 0
+              together with: 2.3
+              kg: haddock=120
+        1.4   replaces 1.3, TIME
+              amendment 3 by Ann, reconciled with slip 2
+              reason: the scales
+              changed: ling 0 -> 3
+              kg: haddock=120 ling=3
+
+      slip 1  weighed by Quay Fish, entered TIME
+              kg: cod=420 haddock=165
+
+      slip 2  weighed by Quay Fish, entered TIME
+              replaces slip 1, by office
+              reason: typo
+              kg: cod=402 haddock=165
+
+      """
+    expect ok("history").contains("changed: cod 170 -> 400")
+    expect_refused("history 3", "there's no haul 3")
+  })
 }

@@ -100,15 +100,15 @@ fn verdict(found: Comparison) -> Text {
   if found.logged < found.least { "too low" } else { "too high" }
 }
 
-fn percent(tolerance: Percent) -> Text { "{tolerance.text().without_trailing_zeros()}%" }
+pub fn percent(tolerance: Percent) -> Text { "{tolerance.text().without_trailing_zeros()}%" }
 
-fn time_text(moment: Moment) -> Text { "{moment}".replace(".000Z", "Z") }
+pub fn time_text(moment: Moment) -> Text { "{moment}".replace(".000Z", "Z") }
 
-fn position(tow: Tow) -> Text {
+pub fn position(tow: Tow) -> Text {
   "{tow.latitude.text().without_trailing_zeros()}, {tow.longitude.text().without_trailing_zeros()}"
 }
 
-fn weight_list(weights: Weights) -> Text {
+pub fn weight_list(weights: Weights) -> Text {
   if weights.is_empty() { return "nothing" }
   species_in([weights]).map(species => "{species}={weight_of(weights, species)}").join(" ")
 }

@@ -26,3 +26,4 @@ expect 1 'too high' check
 expect 1 'haddock would total 80 kg' amend --by Ann --reason scales --set 1.1 cod=250
 expect 0 '1.2 replaces 1.1' amend --by Ann --reason scales --reclassify 1.1 cod=40 haddock
 expect 0 agrees check
+expect 0 'cod 300 -> 260' history

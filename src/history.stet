@@ -1,0 +1,79 @@
+// Tells an inspector why each figure is what it is.
+//
+// Names and reasons are only printed in a table's cells, where a line break can't forge a row.
+import unicode
+import chain/draft { changed_species }
+import chain/entries { Revision }
+import chain/logbook { Chain, Logbook }
+import reconcile/weights { Weights, weight_of }
+import ./report { percent, position, time_text, weight_list }
+
+// Every version of one haul, or of all of them, and then every slip.
+pub fn describe(book: Logbook, only_haul: Int?) -> Text {
+  var sections: List<Text> = ["tolerance: {percent(book.tolerance)}\n"]
+  if only_haul is some(haul) {
+    sections.push(haul_section(book, haul))
+  } else {
+    for haul in 1..=book.hauls.size { sections.push(haul_section(book, haul)) }
+  }
+
+  for slip in 1..=book.slips.size { sections.push(slip_section(book, slip)) }
+  sections.join("\n")
+}
+
+fn haul_section(book: Logbook, haul: Int) -> Text {
+  chain = book.chain(haul)
+  tow = chain.at_sea.tow
+  var rows: List<List<Text>> = [
+    ["haul {haul}", "{time_text(tow.gear_in)} to {time_text(tow.gear_out)}, at {position(tow)}"],
+    ["  {haul}.1", "recorded at sea, {time_text(chain.recorded_at)}"],
+    ["", "kg: {weight_list(chain.at_sea.weights)}"],
+  ]
+
+  for index, logged in book.amendments {
+    amendment = logged.amendment
+    revision = amendment.revisions.get(haul) else continue
+    rows.push([
+      "  {haul}.{revision.replaces + 1}",
+      "replaces {haul}.{revision.replaces}, {time_text(logged.recorded_at)}",
+    ])
+    rows.push(["", "amendment {index + 1} by {amendment.by}, reconciled with slip {logged.slip}"])
+    rows.push(["", "reason: {amendment.reason}"])
+    rows.push(["", "changed: {differences(chain, revision)}"])
+    if amendment.revisions.size > 1 {
+      others = amendment.revisions.filter_map((other, its) => {
+        if other == haul { none } else { "{other}.{its.replaces + 1}" }
+      })
+
+      rows.push(["", "together with: {others.join(", ")}"])
+    }
+
+    rows.push(["", "kg: {weight_list(revision.weights)}"])
+  }
+
+  unicode.format_table(rows, [])
+}
+
+fn differences(chain: Chain, revision: Revision) -> Text {
+  before =
+    chain.weights_at(revision.replaces) else panic("a revision replaces a version of its haul")
+  after = revision.weights
+  changed_species(before, after)
+    .map(species => "{species} {weight_of(before, species)} -> {weight_of(after, species)}")
+    .join(", ")
+}
+
+fn slip_section(book: Logbook, number: Int) -> Text {
+  logged = book.slips[number - 1]
+  var rows: List<List<Text>> = [
+    ["slip {number}", "weighed by {logged.slip.buyer}, entered {time_text(logged.recorded_at)}"],
+  ]
+
+  if logged.slip.correction is some(correction) {
+    rows.push(["", "replaces slip {correction.replaces}, by {correction.by}"])
+    rows.push(["", "reason: {correction.reason}"])
+  }
+
+  rows.push(["", "kg: {weight_list(logged.slip.landed)}"])
+  unicode.format_table(rows, [])
+}
