@@ -54,7 +54,7 @@ fn check_logbook(book: Logbook) -> Outcome {
 
 fn storage_message(problem: StorageError) -> Text {
   match problem {
-    :no_logbook => "there's no logbook in this folder; start one with `new`"
+    :no_logbook => "this folder has no logbook, or lacks one of its two files"
     :cannot_open(why) => "the logbook can't be opened: {why}"
     :not_saved(why) => "the entry wasn't saved: {why}"
     :maybe_saved(why) => "the entry may not be saved, so run the same command again: {why}"

@@ -3,7 +3,7 @@ import arrays
 import time
 import server/scenarios {
   CommandResult, check_all_or_nothing, check_concurrent, checkpoint, power_loss, read_file,
-  run_command, write_file,
+  read_file_bytes, set_disk_fault, run_command, write_file,
 }
 
 const first_tow =
@@ -120,7 +120,7 @@ test "a mistyped folder doesn't become a logbook" with scenarios {
       for command in ["show", "haul {first_tow}"] {
         expect run_command("{folder} {command}") == CommandResult {
           exit_code: 3,
-          stderr: "haulbook: there's no logbook in this folder; start one with `new`\n",
+          stderr: "haulbook: this folder has no logbook, or lacks one of its two files\n",
         }
       }
 
@@ -326,6 +326,31 @@ test "history shows every version of a haul, who made it and why" with scenarios
       """
     expect ok("history").contains("changed: cod 170 -> 400")
     expect_refused("history 3", "there's no haul 3")
+  })
+}
+
+test "a failing disk confirms nothing, and the entry can be made once it works" with scenarios {
+  after_landing(() => {
+    before = ok("history")
+    set_disk_fault(each(:full, :error))
+    result = run_command("trip {amend} {reconciling}")
+    expect result.exit_code == 3 and result.stdout == ""
+    expect run_command("trip history").stdout == before
+    set_disk_fault(:ok)
+    expect ok("{amend} {reconciling}").starts_with("confirmed: amendment 1 ")
+    power_loss()
+    expect ok("show").contains("cod=260")
+  })
+}
+
+test "a damaged logbook is reported, and left as it is" with scenarios {
+  after_landing(() => {
+    var log = read_file_bytes("trip/logbook.0") else panic("the log is there")
+    log[log.find_bytes("haddock") else panic("a haul has haddock")] = 'p'
+    write_file("trip/logbook.0", log)
+    result = run_command("trip {each("show", "new --tolerance 10", "slip --buyer Quay cod=1")}")
+    expect result.exit_code == 3 and result.stderr.contains("damaged")
+    expect read_file_bytes("trip/logbook.0") == log
   })
 }
 
