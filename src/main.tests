@@ -1,5 +1,4 @@
 // These tests run the real main on a simulated machine.
-import arrays
 import time
 import server/scenarios {
   CommandResult, check_all_or_nothing, check_concurrent, checkpoint, power_loss, read_file,
@@ -365,8 +364,8 @@ type Edit =
   | reclassify(Which, wrong: Fish, right: Fish, Amount)
   | set(Which, Fish, Amount)
 
-type Request { first: Edit, second: Edit?, names_old_versions: Bool, then_power_fails: Bool }
-type Requests = List<Request> where it.size <= 8
+type Request { first: Edit, second: Edit?, then_power_fails: Bool }
+type Step = Int where 0 <= it < 12
 
 // Makes an edit to the weights, and returns it as an option. A weight may become negative.
 fn make_edit(
@@ -397,7 +396,7 @@ fn make_edit(
   }
 }
 
-test "amendments match a simple model" (requests: Requests) with scenarios {
+test "amendments match a simple model" (requests: [Request; 12], stale_step: Step) with scenarios {
   on_laptop(() => {
     start_logbook("25")
     _ = ok("haul {first_tow} cod=40 haddock=20 ling=9")
@@ -406,11 +405,8 @@ test "amendments match a simple model" (requests: Requests) with scenarios {
     var hauls = [[40, 20, 9], [35, 25, 0]], versions = [1, 1]
     for index, request in requests {
       var after = hauls, named = [false, false], options = "", is_possible = true
-      given = if request.names_old_versions {
-        arrays.map(versions, number => number - 1)
-      } else {
-        versions
-      }
+      names_old_versions = index == stale_step
+      given = if names_old_versions { [versions[0] - 1, versions[1] - 1] } else { versions }
 
       for change in [some(request.first), request.second].filter_map(edit_or_none => edit_or_none) {
         options += " " + make_edit(edit after, edit named, given, change)
@@ -419,7 +415,7 @@ test "amendments match a simple model" (requests: Requests) with scenarios {
       }
 
       is_accepted = is_possible
-        and not request.names_old_versions
+        and not names_old_versions
         and [0, 1].all(at => not named[at] or after[at] != hauls[at])
         and (after[0][0] + after[1][0] - 70).abs() * 100 <= 70 * 25
         and (after[0][1] + after[1][1] - 50).abs() * 100 <= 50 * 25
