@@ -15,8 +15,12 @@ const log_name = "logbook"
 
 pub type StorageError = no_logbook | cannot_open(Text) | not_saved(Text) | maybe_saved(Text)
 
-// Says that an entry is on disk. `book` includes it.
-pub data Receipt { book: Logbook, event: Event, number: Int, is_repeat: Bool }
+// Says that an entry is on disk. Only this module can make one.
+pub type Receipt {
+  pub readonly event: Event,
+  pub readonly number: Int,
+  pub readonly is_repeat: Bool,
+}
 
 // Makes a logbook, and its folder if need be. That can be repeated until it has a haul.
 pub fn create(folder: Path, tolerance: Percent) {
@@ -24,9 +28,11 @@ pub fn create(folder: Path, tolerance: Percent) {
   _lock = lock(folder, shared: false)
   var found: Logbook? = none
   var log = open(folder, edit found)
-  book =
-    found else return append(edit log, Entry { recorded_at: Clock.now(), event: :start(tolerance) })
-  if book.tolerance != tolerance or not book.hauls.is_empty() { fail Refusal.already_started }
+  if found is some(book) {
+    if book.tolerance != tolerance or not book.hauls.is_empty() { fail Refusal.already_started }
+  } else {
+    append(edit log, Entry { recorded_at: Clock.now(), event: :start(tolerance) })
+  }
 }
 
 // Adds the entry that `prepare` makes from the logbook as it stands, and returns once it's on disk.
@@ -37,20 +43,21 @@ pub fn record<E>(folder: Path, prepare: fn(Logbook) -> Event fails E) -> Receipt
   // A new entry only gets a receipt once it's synced.
   claim if succeeds and not result.is_repeat { append returned _ }
 
+  // A repeat isn't saved again.
+  claim before append(_, entry) { Logbook.number_of(_, entry.event) returned none }
+
   _lock = lock(folder, shared: false)
   read_records(folder, _ => true)  // Opening the log would make one in a folder that has none.
   var found: Logbook? = none
   var log = open(folder, edit found)
   var book = found else fail StorageError.no_logbook
   event = prepare(book)
-  if book.number_of(event) is some(number) {
-    return Receipt { book, event, number, is_repeat: true }
-  }
+  if book.number_of(event) is some(number) { return Receipt { event, number, is_repeat: true } }
 
   entry = Entry { recorded_at: Clock.now(), event }
   number = book.add(entry)
   append(edit log, entry)
-  Receipt { book, event, number, is_repeat: false }
+  Receipt { event, number, is_repeat: false }
 }
 
 // Reads a logbook without changing its files, so it works on a read-only copy.
