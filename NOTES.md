@@ -10,6 +10,8 @@
   percentage: 10% of 199 kg allows 19 kg either way. A total exactly on the margin is accepted.
 - **Who sets the tolerance?** It's given when a trip's logbook is made, and can't be changed, so
   that nobody can widen it once the weights are known.
+- **May a landing slip be corrected?** Otherwise a typo in it could only be met by falsifying the
+  hauls. So it may, by a slip that names it and gives an author and a reason. Both stay in the history.
 
 ## Rules that must always hold
 1. An amendment is accepted only if it leaves every species on the landing slip within the
@@ -20,3 +22,20 @@
 5. An entry is saved whole or not at all, and entering it again after a power cut never counts it
    twice.
 6. Moving weight between hauls, or between species, never makes or loses a kilogram.
+
+## Other rules
+- A tolerance is from 0 to 100, with up to two decimal places. A position has up to six.
+- A species is any name without `=` or a control character. It's kept in lower case, so `COD` and
+  `cod` are the same, and it can't be listed twice in one haul or slip.
+- The gear has to come out after it went in. Hauls may overlap, as lines and pots do, may be entered
+  in any order, and may have caught nothing.
+- A haul's times and position can't be amended. Its weights can, but only after landing.
+- A slip needs at least one haul and one species. Once it's entered, a forgotten haul can't be added.
+- A corrected slip is accepted even if the hauls no longer agree with it. Earlier amendments stand,
+  and later ones are judged by the new slip.
+- An amendment has to change each haul that it names, and can't take a weight below 0 at any step.
+  A species that it brings to 0 kg is no longer listed in that haul.
+- An entry that's the same as an earlier one is confirmed under its first number, and not added.
+- `new` can be repeated with the same tolerance until the logbook has a haul.
+- The time of an entry comes from the laptop's clock. It's shown in UTC, and decides nothing.
+- The log's files can be read only by the user who made them.
