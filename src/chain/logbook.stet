@@ -222,6 +222,15 @@ fn check_names_latest(hauls: [Chain], revisions: Revisions) {
 
 // What each haul would weigh if the revisions were accepted.
 fn weights_after(hauls: [Chain], revisions: Revisions) -> List<Weights> {
+  claim result.size == hauls.size
+  claim every haul, revision in revisions {
+    if 1 <= haul <= hauls.size { identical(result[haul - 1], revision.weights) }
+  }
+
+  claim every at in 0..hauls.size {
+    revisions.has(at + 1) or identical(result[at], hauls[at].latest_weights())
+  }
+
   List.filled_by(hauls.size, at => {
     if revisions.get(at + 1) is some(revision) {
       revision.weights
