@@ -26,7 +26,7 @@ fn haul_section(book: Logbook, haul: Int) -> Text {
   tow = chain.at_sea.tow
   var rows: List<List<Text>> = [
     ["haul {haul}", "{time_text(tow.gear_in)} to {time_text(tow.gear_out)}, at {position(tow)}"],
-    ["  {haul}.1", "recorded at sea, {time_text(chain.recorded_at)}"],
+    ["  {haul}.1", "recorded at sea, {clock_time(chain.recorded_at)}"],
     ["", "kg: {weight_list(chain.at_sea.weights)}"],
   ]
 
@@ -35,7 +35,7 @@ fn haul_section(book: Logbook, haul: Int) -> Text {
     revision = amendment.revisions.get(haul) else continue
     rows.push([
       "  {haul}.{revision.replaces + 1}",
-      "replaces {haul}.{revision.replaces}, {time_text(logged.recorded_at)}",
+      "replaces {haul}.{revision.replaces}, {clock_time(logged.recorded_at)}",
     ])
     rows.push(["", "amendment {index + 1} by {amendment.by}, reconciled with slip {logged.slip}"])
     rows.push(["", "reason: {amendment.reason}"])
@@ -66,7 +66,7 @@ fn differences(chain: Chain, revision: Revision) -> Text {
 fn slip_section(book: Logbook, number: Int) -> Text {
   logged = book.slips[number - 1]
   var rows: List<List<Text>> = [
-    ["slip {number}", "weighed by {logged.slip.buyer}, entered {time_text(logged.recorded_at)}"],
+    ["slip {number}", "weighed by {logged.slip.buyer}, entered {clock_time(logged.recorded_at)}"],
   ]
 
   if logged.slip.correction is some(correction) {
@@ -77,3 +77,6 @@ fn slip_section(book: Logbook, number: Int) -> Text {
   rows.push(["", "kg: {weight_list(logged.slip.landed)}"])
   unicode.format_table(rows, [])
 }
+
+// The laptop's clock gives microseconds, which are only noise to a reader.
+fn clock_time(moment: Moment) -> Text { time_text(Moment.from_seconds(moment.seconds())) }

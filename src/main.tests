@@ -272,11 +272,11 @@ test "the skipper and the office, working at once, act as if one went first" wit
   after_landing(() => check_concurrent("trip {amend} {reconciling}", other, reads: ["trip show"]))
 }
 
-// Puts TIME in place of each time that came from the simulated laptop's clock.
+// Puts TIME in place of each time, in whole seconds, that came from the simulated laptop's clock.
 fn without_clock(text: Str) -> Text {
   today = "{time.date(Moment.from_ms(checkpoint().at))}T"
   text.lines()
-    .map(line => if line.cut_text(today) is (start, some(_)) {
+    .map(line => if line.cut_text(today) is (start, some(rest)) and rest.size == "06:00:00Z".size {
       "{start}TIME\n"
     } else {
       "{line}\n"
