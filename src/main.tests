@@ -246,6 +246,32 @@ test "a version is replaced only once" with scenarios {
   })
 }
 
+test "an entry that differs from an earlier one in any detail isn't its repeat" with scenarios {
+  correction = "slip --buyer Quay cod=420 --replaces 1 --by office --reason typo"
+  after_landing(() => {
+    expect_refused(
+      "slip --buyer Pier cod=420 haddock=165",
+      "slip 1 is in force; to correct it, give --replaces 1",
+    )
+
+    _ = ok("{amend} {reconciling}")
+    for word in ["Ann", "scales"] {
+      expect_refused(
+        "{amend.replace(word, "other")} {reconciling}",
+        "haul 1 is at version 1.2, not 1.1",
+      )
+    }
+
+    _ = ok(correction)
+    for word in ["Quay", "cod", "office", "typo"] {
+      expect_refused(
+        correction.replace(word, "other"),
+        "slip 2 is in force; to correct it, give --replaces 2",
+      )
+    }
+  })
+}
+
 test "an amendment that makes no sense is turned away" with scenarios {
   at_sea(() => {
     expect_refused("{amend} {reconciling}", "no landing slip has been entered")

@@ -9,7 +9,7 @@ import io
 import reconcile/tolerance { Percent }
 import server/wal
 import ./entries { Entry, Event }
-import ./logbook { Logbook, Refusal }
+import ./logbook { Logbook, Refusal, holds }
 
 const log_name = "logbook"
 
@@ -22,41 +22,65 @@ pub type Receipt {
   pub readonly is_repeat: Bool,
 }
 
+// A log that's open for writing, and the logbook that its records gave, if it has any.
+type Opened { log: wal.BlockingLog, book: Logbook? }
+
 // Makes a logbook, and its folder if need be. That can be repeated until it has a haul.
 pub fn create(folder: Path, tolerance: Percent) {
   io.make_folders(folder) catch e { fail StorageError.not_saved("{e}") }
   _lock = lock(folder, shared: false)
-  var found: Logbook? = none
-  var log = open(folder, edit found)
-  if found is some(book) {
+  var opened = open(folder)
+  if opened.book is some(book) {
     if book.tolerance != tolerance or not book.hauls.is_empty() { fail Refusal.already_started }
   } else {
-    append(edit log, Entry { recorded_at: Clock.now(), event: :start(tolerance) })
+    append(edit opened.log, Entry { recorded_at: Clock.now(), event: :start(tolerance) })
   }
 }
 
 // Adds the entry that `prepare` makes from the logbook as it stands, and returns once it's on disk.
 pub fn record<E>(folder: Path, prepare: fn(Logbook) -> Event fails E) -> Receipt {
-  // Nothing is saved that the logbook's rules haven't accepted.
-  claim before append(_, entry) { Logbook.add(_, entry) returned _ }
+  // Nothing is saved that the rules haven't accepted into the logbook that's on disk.
+  claim before append(_, entry) {
+    last Logbook.add(_, added) returned _ and identical(added, entry)
+  }
 
-  // A new entry only gets a receipt once it's synced.
-  claim if succeeds and not result.is_repeat { append returned _ }
+  claim before Logbook.add(book, _) {
+    every open returned opened { identical(opened.book, some(book)) }
+  }
 
-  // A repeat isn't saved again.
-  claim before append(_, entry) { Logbook.number_of(_, entry.event) returned none }
+  // A new entry only gets a receipt once it's synced, and the receipt has its number.
+  claim if succeeds and not result.is_repeat {
+    last append(_, entry) returned _
+      and identical(entry.event, result.event)
+      and last Logbook.add returned number
+      and number == result.number
+  }
+
+  // A repeat only gets a receipt if the logbook that's on disk has it under that number.
+  claim if succeeds and result.is_repeat {
+    any open returned opened {
+      opened.book is some(book) and holds(book, result.event, result.number)
+    }
+  }
+
+  // No entry is saved twice.
+  claim append.calls.size <= 1
+  claim before append(_, entry) {
+    every open returned opened {
+      opened.book is some(book) and every number: Int { not holds(book, entry.event, number) }
+    }
+  }
 
   _lock = lock(folder, shared: false)
   read_records(folder, _ => true)  // Opening the log would make one in a folder that has none.
-  var found: Logbook? = none
-  var log = open(folder, edit found)
-  var book = found else fail StorageError.no_logbook
+  var opened = open(folder)
+  var book = opened.book else fail StorageError.no_logbook
   event = prepare(book)
   if book.number_of(event) is some(number) { return Receipt { event, number, is_repeat: true } }
 
   entry = Entry { recorded_at: Clock.now(), event }
   number = book.add(entry)
-  append(edit log, entry)
+  append(edit opened.log, entry)
   Receipt { event, number, is_repeat: false }
 }
 
@@ -96,13 +120,16 @@ fn read_records(folder: Path, handle: fn([u8]) -> Bool) {
 
 // Opens the log for writing. If this succeeds, all that it replayed is safely on disk, even an
 // entry whose writer was killed before its sync.
-fn open(folder: Path, edit found: Logbook?) -> wal.BlockingLog {
+fn open(folder: Path) -> Opened {
+  claim if succeeds { last wal.BlockingLog.repair returned true }
+
+  var found: Logbook? = none
   var log = wal.open_blocking(folder, log_name, record => replay(edit found, record)) catch e {
     fail StorageError.cannot_open(e.operator_message())
   }
 
   if not log.repair() { fail StorageError.not_saved("the disk is full or failing") }
-  log
+  Opened { log, book: found }
 }
 
 fn append(edit log: wal.BlockingLog, entry: Entry) {

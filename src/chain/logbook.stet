@@ -92,6 +92,17 @@ pub spec fn keeps_hauls(before: [Chain], after: [Chain]) -> Bool {
   }
 }
 
+// Whether the logbook has this entry under this number, with every detail the same.
+pub spec fn holds(book: Logbook, event: Event, number: Int) -> Bool {
+  match event {
+    :start(_) => false
+    :haul(haul) => 1 <= number <= book.hauls.size and book.hauls[number - 1].at_sea == haul
+    :slip(slip) => 1 <= number <= book.slips.size and book.slips[number - 1].slip == slip
+    :amendment(amendment) =>
+      1 <= number <= book.amendments.size and book.amendments[number - 1].amendment == amendment
+  }
+}
+
 pub type Refusal =
   | already_started
   | same_tow(haul: Int)
@@ -116,6 +127,12 @@ pub fn Logbook.latest_weights(self) -> List<Weights> { @hauls.map(chain => chain
 // Returns the number of an earlier entry that's exactly this one. Someone who isn't sure that an
 // entry was saved can make it again, and it's then confirmed and not added.
 pub fn Logbook.number_of(self, event: Event) -> Int? {
+  // Only an entry that's in the logbook counts as a repeat, and every such entry does.
+  claim if result is some(number) { holds(self, event, number) }
+  claim every number: Int {
+    if holds(self, event, number) { result is not none }
+  }
+
   index = match event {
     :start(_) => none
     :haul(haul) => @hauls.find_where(chain => chain.at_sea == haul)
@@ -129,6 +146,7 @@ pub fn Logbook.number_of(self, event: Event) -> Int? {
 // Adds an entry and returns its number among those of its kind, or fails with a Refusal.
 pub fn Logbook.add(edit self, entry: Entry) -> Int {
   claim if fails { identical(self, old self) }
+  claim if succeeds { holds(self, entry.event, result) }
 
   // An amendment is accepted only if the hauls then agree with the slip in force.
   claim if succeeds and entry.event is :amendment(_) {
