@@ -54,6 +54,9 @@ pub type Logbook {
     identical(@hauls[at].revisions, revisions_of(@amendments, at + 1))
   }
 
+  // The first slip corrects nothing, and each later one corrects the one just before it.
+  claim every at in 0..@slips.size { follows(@slips[at].slip, at) }
+
   // Nothing is amended before landing.
   claim @amendments.is_empty() or not @slips.is_empty()
 
@@ -77,6 +80,15 @@ pub spec fn revisions_of(amendments: [LoggedAmendment], haul: Int) -> List<Revis
 pub spec fn names_latest(hauls: [Chain], revisions: Revisions) -> Bool {
   every haul, revision in revisions {
     1 <= haul <= hauls.size and revision.replaces == hauls[haul - 1].revisions.size + 1
+  }
+}
+
+// Whether a slip may come after this many others.
+pub spec fn follows(slip: Slip, earlier_slips: Int) -> Bool {
+  if slip.correction is some(correction) {
+    earlier_slips > 0 and correction.replaces == earlier_slips
+  } else {
+    earlier_slips == 0
   }
 }
 

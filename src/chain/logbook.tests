@@ -43,6 +43,24 @@ fn landed() -> Logbook {
   book
 }
 
+fn correction_of(replaces: Int) -> Event {
+  correction = Correction { replaces, by: "office", reason: "typo" }
+  :slip(Slip { buyer: "Quay", landed: cod(90), correction })
+}
+
+test "the first slip can't correct another" {
+  var book = Logbook.new(10)
+  _ = book.enter(haul(1, cod(100)))
+  expect book.enter(correction_of(each(0, 1))) fails :not_landed
+}
+
+test "only the slip in force can be corrected" {
+  var book = landed()
+  expect book.enter(correction_of(1)) == 2
+  expect book.enter(correction_of(each(0, 1, 3))) fails :wrong_slip(2)
+  expect book.enter(correction_of(2)) == 3
+}
+
 // Each revision is a haul, the version that it replaces, and its new weight of cod.
 fn amendment(revisions: [(Int, Int, Kg)]) -> Event {
   by_haul = Map.of(
