@@ -134,7 +134,12 @@ pub fn Logbook.chain(self, haul: Int) -> read Chain {
 }
 
 // Each haul's weights, as its latest version has them.
-pub fn Logbook.latest_weights(self) -> List<Weights> { @hauls.map(chain => chain.latest_weights()) }
+pub fn Logbook.latest_weights(self) -> List<Weights> {
+  claim result.size == @hauls.size
+  claim every at, chain in @hauls { identical(result[at], chain.latest_weights()) }
+
+  @hauls.map(chain => chain.latest_weights())
+}
 
 // Returns the number of an earlier entry that's exactly this one. Someone who isn't sure that an
 // entry was saved can make it again, and it's then confirmed and not added.
@@ -160,6 +165,21 @@ pub fn Logbook.add(edit self, entry: Entry) -> Int {
   claim if fails { identical(self, old self) }
   claim if succeeds { holds(self, entry.event, result) }
 
+  // The tolerance is never set again.
+  claim if entry.event is :start(_) { fails }
+
+  // A haul is accepted exactly when there's no slip yet, and no haul has its times and position.
+  claim if entry.event is :haul(haul) {
+    succeeds
+      == ((old @slips).is_empty() and every chain in old @hauls { chain.at_sea.tow != haul.tow })
+  }
+
+  // A slip is accepted exactly when there's a haul, and it's the first or corrects the one in
+  // force.
+  claim if entry.event is :slip(slip) {
+    succeeds == (not (old @hauls).is_empty() and follows(slip, (old @slips).size))
+  }
+
   // An amendment is accepted only if the hauls then agree with the slip in force.
   claim if succeeds and entry.event is :amendment(_) {
     @slips.last() is some(in_force)
@@ -178,10 +198,33 @@ pub fn Logbook.add(edit self, entry: Entry) -> Int {
         ))
   }
 
-  // It's recorded as it was given, and nothing else adds an amendment.
+  // The hauls then weigh just what the amendment says.
+  claim if succeeds and entry.event is :amendment(amendment) {
+    identical(@latest_weights(), weights_after(old @hauls, amendment.revisions))
+  }
+
+  // Each entry is recorded as it was given, with the next number, and adds nothing of another kind.
+  claim if succeeds and entry.event is :haul(haul) {
+    result == @hauls.size == (old @hauls).size + 1
+      and identical(@hauls[result - 1], Chain { at_sea: haul, recorded_at: entry.recorded_at })
+  } else {
+    @hauls.size == (old @hauls).size
+  }
+
+  claim if succeeds and entry.event is :slip(slip) {
+    result == @slips.size == (old @slips).size + 1
+      and identical(@slips[result - 1], LoggedSlip { slip, recorded_at: entry.recorded_at })
+  } else {
+    identical(@slips, old @slips)
+  }
+
   claim if succeeds and entry.event is :amendment(amendment) {
     result == @amendments.size == (old @amendments).size + 1
-      and identical(@amendments[result - 1].amendment, amendment)
+      and identical(@amendments[result - 1], LoggedAmendment {
+        amendment,
+        recorded_at: entry.recorded_at,
+        slip: @slips.size,
+      })
   } else {
     identical(@amendments, old @amendments)
   }
