@@ -144,7 +144,7 @@ fn append(edit log: wal.BlockingLog, entry: Entry) {
 
 // Applies a saved record, or returns false if it can't be read or breaks a rule.
 fn replay(edit found: Logbook?, record: [u8]) -> Bool {
-  entry = bytes.try_decode<Entry>(record) else return false
+  entry = decode(record) else return false
   if edit found is some(book) {
     _ = book.add(entry) catch _ { return false }
     return true
@@ -153,4 +153,33 @@ fn replay(edit found: Logbook?, record: [u8]) -> Bool {
   :start(tolerance) = entry.event else return false
   found = Logbook.new(tolerance)
   true
+}
+
+fn decode(record: [u8]) -> Entry? {
+  // An entry reads back just as it was written.
+  claim every entry: Entry {
+    if bytes.spells(record, entry) { identical(result, some(entry)) }
+  }
+
+  proof maps_go_by_entries()
+  bytes.try_decode<Entry>(record)
+}
+
+// Writes a trip's entries as `create` and `record` do, leaving out those that are refused, and
+// replays each record as a later run does. Nothing calls this: it's here for its claim.
+pub fn reads_back(tolerance: Percent, started_at: Moment, entries: [Entry]) -> ProofOnly<Bool> {
+  // Every record is replayed, and they give the very logbook that accepted them.
+  claim result
+
+  var written = Logbook.new(tolerance), found: Logbook? = none
+  start = Entry { recorded_at: started_at, event: :start(tolerance) }
+  var is_replayed = replay(edit found, bytes.encode(start))
+  for entry in entries {
+    invariant is_replayed and identical(found, some(written))
+
+    _ = written.add(entry) catch _ { continue }
+    is_replayed = is_replayed and replay(edit found, bytes.encode(entry))
+  }
+
+  proof_only(is_replayed and identical(found, some(written)))
 }
