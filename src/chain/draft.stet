@@ -4,6 +4,8 @@
 // always gives the same amendment, and the logbook can tell when it's a repeat.
 pub module
 
+part draft_rules
+
 import reconcile/changes
 import reconcile/weights { Kg, Species, Weights, species_in, weight_of }
 import ./entries { Revision, Revisions }
@@ -44,8 +46,19 @@ type Draft = Map<Int, Revision>
 pub fn revise(book: Logbook, requested: [Change]) -> Revisions {
   require not requested.is_empty()
 
+  // The new versions are those that were asked for, to the kilogram.
+  claim if succeeds { is_draft_of(result, book, requested) }
+
   var draft = Draft()
-  for change in requested { apply(edit draft, book, change) }
+  for at, change in requested {
+    invariant is_draft_of(draft, book, requested[..at])
+
+    spec before = draft
+    apply(edit draft, book, change)
+    proof one_more_change(before, draft, book, requested[..at], change)
+    prove requested[..at + 1] == requested[..at] + [change]
+  }
+
   for haul, revision in draft {
     before = saved_weights(book, Version { haul, number: revision.replaces })
     if changed_species(before, revision.weights).is_empty() { fail DraftError.unchanged(haul) }
@@ -60,6 +73,10 @@ pub fn changed_species(before: Weights, after: Weights) -> List<Species> {
 }
 
 fn apply(edit draft: Draft, book: Logbook, change: Change) {
+  claim if succeeds {
+    every haul: Int { is_applied(old draft, draft, book, change, haul) }
+  }
+
   match change {
     :move(source, target, species, kg) => {
       if source.haul == target.haul { fail DraftError.same_haul(source.haul) }

@@ -1,0 +1,105 @@
+// What a draft has to be, in terms that share no code with it, and the lemmas that prove it.
+part of draft
+
+// The version of this haul that a change names, if it names one.
+pub spec fn named_version(change: Change, haul: Int) -> Int? {
+  match change {
+    :move(source, _, _, _) if source.haul == haul => source.number
+    :move(_, version, _, _) | :reclassify(version, _, _, _) | :set(version, _, _) => if version.haul
+        == haul {
+      version.number
+    } else {
+      none
+    }
+  }
+}
+
+// What a haul has of a species after one change, if it had `had` kilograms before.
+pub spec fn kg_after(change: Change, haul: Int, species: Species, had: Int) -> Int {
+  match change {
+    :move(source, _, moved, kg) if source.haul == haul and moved == species => had - kg
+    :move(_, target, moved, kg) if target.haul == haul and moved == species => had + kg
+    :reclassify(version, wrong, _, kg) if version.haul == haul and wrong == species => had - kg
+    :reclassify(version, _, right, kg) if version.haul == haul and right == species => had + kg
+    :set(version, named, kg) if version.haul == haul and named == species => kg
+    else => had
+  }
+}
+
+pub spec fn kg_after_all(requested: [Change], haul: Int, species: Species, had: Int) -> Int {
+  change = requested.last() else return had
+  kg_after(change, haul, species, kg_after_all(requested[..requested.size - 1], haul, species, had))
+}
+
+pub spec fn has_version(book: Logbook, haul: Int, number: Int) -> Bool {
+  1 <= haul <= book.hauls.size and 1 <= number <= book.hauls[haul - 1].revisions.size + 1
+}
+
+// What a saved version has of a species.
+pub spec fn saved_kg(book: Logbook, haul: Int, number: Int, species: Species) -> Int {
+  if not has_version(book, haul, number) { return 0 }
+  chain = book.hauls[haul - 1]
+  weights = if number == 1 { chain.at_sea.weights } else { chain.revisions[number - 2].weights }
+  weights.get(species) else 0
+}
+
+// Whether the draft revises just the versions that the changes name, and by just those changes.
+pub spec fn is_draft_of(draft: Draft, book: Logbook, requested: [Change]) -> Bool {
+  every haul: Int {
+    if draft.get(haul) is some(revision) {
+      has_version(book, haul, revision.replaces)
+        and (any change in requested { named_version(change, haul) is not none })
+        and (every change in requested {
+          (named_version(change, haul) else revision.replaces) == revision.replaces
+        })
+        and every species: Species {
+          (revision.weights.get(species) else 0) == kg_after_all(
+            requested,
+            haul,
+            species,
+            saved_kg(book, haul, revision.replaces, species),
+          )
+        }
+    } else {
+      every change in requested { named_version(change, haul) is none }
+    }
+  }
+}
+
+// What a change does to one haul's place in the draft.
+spec fn is_applied(before: Draft, after: Draft, book: Logbook, change: Change, haul: Int) -> Bool {
+  number = named_version(change, haul) else return identical(after.get(haul), before.get(haul))
+  revision = after.get(haul) else return false
+  revision.replaces == number
+    and if before.get(haul) is some(earlier) {
+      earlier.replaces == number and every species: Species {
+        (revision.weights.get(species) else 0)
+          == kg_after(change, haul, species, earlier.weights.get(species) else 0)
+      }
+    } else {
+      has_version(book, haul, number) and every species: Species {
+        (revision.weights.get(species) else 0)
+          == kg_after(change, haul, species, saved_kg(book, haul, number, species))
+      }
+    }
+}
+
+proof fn one_more_change(
+  before: Draft,
+  after: Draft,
+  book: Logbook,
+  done: [Change],
+  change: Change,
+) {
+  require is_draft_of(before, book, done)
+  require every haul: Int { is_applied(before, after, book, change, haul) }
+  claim is_draft_of(after, book, done + [change])
+}
+
+// This covers the first change that names a haul.
+proof fn unnamed_haul_is_left_alone(requested: [Change], haul: Int, species: Species, had: Int) {
+  about kg_after_all
+  claim if every change in requested { named_version(change, haul) is none } {
+    kg_after_all(requested, haul, species, had) == had
+  }
+}
