@@ -8,7 +8,7 @@ part draft_rules
 
 import reconcile/changes
 import reconcile/weights { Kg, Species, Weights, species_in, weight_of }
-import ./entries { Revision, Revisions }
+import ./entries { Amendment, Entry, Revision, Revisions, Words }
 import ./logbook { Logbook, Refusal }
 
 pub data Version { haul: Int, number: Int }
@@ -49,9 +49,19 @@ pub fn revise(book: Logbook, requested: [Change]) -> Revisions {
   // The new versions are those that were asked for, to the kilogram.
   claim if succeeds { is_draft_of(result, book, requested) }
 
+  // Together, they weigh what the versions that they replace did, unless a change says otherwise.
+  claim every only: Species? {
+    if succeeds and requested.all(change => keeps_total(change, only)) {
+      gain(result, book, only) == 0
+    }
+  }
+
   var draft = Draft()
   for at, change in requested {
     invariant is_draft_of(draft, book, requested[..at])
+    invariant every only: Species? {
+      if requested[..at].all(change => keeps_total(change, only)) { gain(draft, book, only) == 0 }
+    }
 
     spec before = draft
     apply(edit draft, book, change)
@@ -73,6 +83,13 @@ pub fn changed_species(before: Weights, after: Weights) -> List<Species> {
 }
 
 fn apply(edit draft: Draft, book: Logbook, change: Change) {
+  proved require every haul, _ in draft { 1 <= haul <= book.hauls.size }
+  claim every only: Species? {
+    if succeeds and keeps_total(change, only) {
+      gain(draft, book, only) == gain(old draft, book, only)
+    }
+  }
+
   claim if succeeds {
     every haul: Int { is_applied(old draft, draft, book, change, haul) }
   }
@@ -89,7 +106,10 @@ fn apply(edit draft: Draft, book: Logbook, change: Change) {
       }
 
       draft[source.haul] = giver
+      spec halfway = draft
       draft[target.haul] = taker
+      proof gain_of_one_haul(old draft, halfway, book, source.haul)
+      proof gain_of_one_haul(halfway, draft, book, target.haul)
     }
     :reclassify(version, wrong, right, kg) => {
       if wrong == right { fail DraftError.same_species(wrong) }
@@ -99,11 +119,13 @@ fn apply(edit draft: Draft, book: Logbook, change: Change) {
       }
 
       draft[version.haul] = revision
+      proof gain_of_one_haul(old draft, draft, book, version.haul)
     }
     :set(version, species, kg) => {
       var revision = drafted(draft, book, version)
       changes.set(edit revision.weights, species, kg)
       draft[version.haul] = revision
+      proof gain_of_one_haul(old draft, draft, book, version.haul)
     }
   }
 }

@@ -1,4 +1,4 @@
-import ./entries { Entry, Haul, Tow }
+import ./entries { Haul, Tow }
 
 fn kg(pairs: [(Species, Kg)]) -> Weights { Map.of_pairs(pairs) }
 

@@ -35,12 +35,15 @@ pub spec fn has_version(book: Logbook, haul: Int, number: Int) -> Bool {
   1 <= haul <= book.hauls.size and 1 <= number <= book.hauls[haul - 1].revisions.size + 1
 }
 
-// What a saved version has of a species.
-pub spec fn saved_kg(book: Logbook, haul: Int, number: Int, species: Species) -> Int {
+// The weight of one species, or with none, of all species together.
+pub spec fn kg_in(weights: Weights, only: Species?) -> Int {
+  if only is some(species) { weights.get(species) else 0 } else { weights.values().sum() }
+}
+
+pub spec fn saved_kg(book: Logbook, haul: Int, number: Int, only: Species?) -> Int {
   if not has_version(book, haul, number) { return 0 }
   chain = book.hauls[haul - 1]
-  weights = if number == 1 { chain.at_sea.weights } else { chain.revisions[number - 2].weights }
-  weights.get(species) else 0
+  kg_in(if number == 1 { chain.at_sea.weights } else { chain.revisions[number - 2].weights }, only)
 }
 
 // Whether the draft revises just the versions that the changes name, and by just those changes.
@@ -102,4 +105,90 @@ proof fn unnamed_haul_is_left_alone(requested: [Change], haul: Int, species: Spe
   claim if every change in requested { named_version(change, haul) is none } {
     kg_after_all(requested, haul, species, had) == had
   }
+}
+
+// Whether a change is one that has to keep the trip's total of a species, or with none, of all.
+pub spec fn keeps_total(change: Change, only: Species?) -> Bool {
+  match change {
+    :move(_, _, _, _) => true
+    :reclassify(_, wrong, right, _) => only != wrong and only != right
+    :set(_, species, _) => only is some(other) and other != species
+  }
+}
+
+// How much more a haul's new version weighs than the one that it replaces.
+pub spec fn haul_gain(draft: Draft, book: Logbook, haul: Int, only: Species?) -> Int {
+  revision = draft.get(haul) else return 0
+  kg_in(revision.weights, only) - saved_kg(book, haul, revision.replaces, only)
+}
+
+pub spec fn gain(draft: Draft, book: Logbook, only: Species?) -> Int {
+  range_list(0, book.hauls.size).sum(at => haul_gain(draft, book, at + 1, only))
+}
+
+proof fn gain_of_one_haul(before: Draft, after: Draft, book: Logbook, haul: Int) {
+  require 1 <= haul <= book.hauls.size
+  require every other: Int {
+    other == haul or identical(after.get(other), before.get(other))
+  }
+
+  claim every only: Species? {
+    gain(after, book, only) - haul_gain(after, book, haul, only)
+      == gain(before, book, only) - haul_gain(before, book, haul, only)
+  } by {
+    sum_differs_at(
+      range_list(0, book.hauls.size),
+      haul - 1,
+      at => haul_gain(after, book, at + 1, only),
+      at => haul_gain(before, book, at + 1, only),
+    )
+  }
+}
+
+proof fn gains_add_up(
+  before: [Weights],
+  after: [Weights],
+  draft: Draft,
+  book: Logbook,
+  only: Species?,
+) {
+  require before.size == after.size
+  require every at in 0..before.size {
+    kg_in(after[at], only) == kg_in(before[at], only) + haul_gain(draft, book, at + 1, only)
+  }
+
+  claim after.sum(weights => kg_in(weights, only))
+    == before.sum(weights => kg_in(weights, only))
+      + range_list(0, before.size).sum(at => haul_gain(draft, book, at + 1, only))
+
+  if not before.is_empty() {
+    gains_add_up(before[..before.size - 1], after[..after.size - 1], draft, book, only)
+  }
+}
+
+// Drafts an amendment and adds it, as the amend command does. Nothing calls this: it's here for its
+// claim.
+pub fn keeps_the_catch(
+  book: Logbook,
+  requested: [Change],
+  by: Words,
+  reason: Words,
+  recorded_at: Moment,
+  only: Species?,
+) -> ProofOnly<Bool> {
+  require not requested.is_empty()
+  proved require every change in requested { keeps_total(change, only) }
+
+  // Moves never make or lose a kilogram of any species, and reclassifying keeps the trip's total.
+  claim if succeeds { result }
+
+  var amended = copy book
+  revisions = revise(book, requested)
+  spec new_versions = revisions
+  _ = amended.add(Entry { recorded_at, event: :amendment(Amendment { by, reason, revisions }) })
+  (before, after) = (book.latest_weights(), amended.latest_weights())
+  proof gains_add_up(before, after, new_versions, book, only)
+  proof_only(
+    after.sum(weights => kg_in(weights, only)) == before.sum(weights => kg_in(weights, only))
+  )
 }

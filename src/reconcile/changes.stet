@@ -31,6 +31,10 @@ pub fn move(edit source: Weights, edit target: Weights, species: Species, kg: Kg
       == weight_of(old source, any_species) + weight_of(old target, any_species)
   }
 
+  // So they also weigh what they did.
+  claim source.values().sum() + target.values().sum()
+    == (old source).values().sum() + (old target).values().sum()
+
   left = less(source, species, kg)
   gained = more(target, species, kg)
   set(edit source, species, left)
