@@ -46,6 +46,11 @@ type Draft = Map<Int, Revision>
 pub fn revise(book: Logbook, requested: [Change]) -> Revisions {
   require not requested.is_empty()
 
+  // A request is drafted exactly when each change is possible in its turn, and each haul changes.
+  claim succeeds
+    == (changes_each_haul(book, requested)
+      and every at, change in requested { is_possible(book, requested[..at], change) })
+
   // The new versions are those that were asked for, to the kilogram.
   claim if succeeds { is_draft_of(result, book, requested) }
 
@@ -59,31 +64,50 @@ pub fn revise(book: Logbook, requested: [Change]) -> Revisions {
   var draft = Draft()
   for at, change in requested {
     invariant is_draft_of(draft, book, requested[..at])
+    invariant every done in 0..at { is_possible(book, requested[..done], requested[done]) }
     invariant every only: Species? {
       if requested[..at].all(change => keeps_total(change, only)) { gain(draft, book, only) == 0 }
     }
 
     spec before = draft
+    proof possible_changes_apply(draft, book, requested[..at], change)
     apply(edit draft, book, change)
     proof one_more_change(before, draft, book, requested[..at], change)
     prove requested[..at + 1] == requested[..at] + [change]
   }
 
   for haul, revision in draft {
+    invariant every done, its in draft {
+      _rest.has(done) or is_changed(book, requested, done, its.replaces)
+    }
+
     before = saved_weights(book, Version { haul, number: revision.replaces })
-    if changed_species(before, revision.weights).is_empty() { fail DraftError.unchanged(haul) }
+    changed = changed_species(before, revision.weights)
+    if changed.is_empty() { fail DraftError.unchanged(haul) }
+    prove changed.has(changed[0])
+    prove kg_after_all(
+      requested,
+      haul,
+      changed[0],
+      saved_kg(book, haul, revision.replaces, changed[0]),
+    ) != saved_kg(book, haul, revision.replaces, changed[0])
   }
 
   draft
 }
 
 pub fn changed_species(before: Weights, after: Weights) -> List<Species> {
+  claim every species: Species {
+    result.has(species) == ((before.get(species) else 0) != (after.get(species) else 0))
+  }
+
   species_in([before, after])
     .filter(species => weight_of(before, species) != weight_of(after, species))
 }
 
 fn apply(edit draft: Draft, book: Logbook, change: Change) {
   proved require every haul, _ in draft { 1 <= haul <= book.hauls.size }
+  claim succeeds == can_apply(old draft, book, change)
   claim every only: Species? {
     if succeeds and keeps_total(change, only) {
       gain(draft, book, only) == gain(old draft, book, only)

@@ -69,6 +69,50 @@ pub spec fn is_draft_of(draft: Draft, book: Logbook, requested: [Change]) -> Boo
   }
 }
 
+// What a version has of a species once these changes have been made to it.
+pub spec fn drafted_kg(book: Logbook, done: [Change], version: Version, species: Species) -> Int {
+  kg_after_all(done, version.haul, species, saved_kg(book, version.haul, version.number, species))
+}
+
+// Whether a version exists, and no earlier change has named another version of its haul.
+pub spec fn can_name(book: Logbook, done: [Change], version: Version) -> Bool {
+  has_version(book, version.haul, version.number) and every change in done {
+    (named_version(change, version.haul) else version.number) == version.number
+  }
+}
+
+// Whether a change can be made after those that are done.
+pub spec fn is_possible(book: Logbook, done: [Change], change: Change) -> Bool {
+  match change {
+    :move(source, target, species, kg) => source.haul != target.haul
+      and can_name(book, done, source)
+      and can_name(book, done, target)
+      and kg <= drafted_kg(book, done, source, species)
+      and drafted_kg(book, done, target, species) + kg <= Int.max_value()
+    :reclassify(version, wrong, right, kg) => wrong != right
+      and can_name(book, done, version)
+      and kg <= drafted_kg(book, done, version, wrong)
+      and drafted_kg(book, done, version, right) + kg <= Int.max_value()
+    :set(version, _, _) => can_name(book, done, version)
+  }
+}
+
+// Whether every version that's named ends up with another weight of some species.
+pub spec fn changes_each_haul(book: Logbook, requested: [Change]) -> Bool {
+  every change in requested {
+    every haul: Int {
+      if named_version(change, haul) is some(number) { is_changed(book, requested, haul, number) }
+    }
+  }
+}
+
+pub spec fn is_changed(book: Logbook, requested: [Change], haul: Int, number: Int) -> Bool {
+  any species: Species {
+    kg_after_all(requested, haul, species, saved_kg(book, haul, number, species))
+      != saved_kg(book, haul, number, species)
+  }
+}
+
 // What a change does to one haul's place in the draft.
 spec fn is_applied(before: Draft, after: Draft, book: Logbook, change: Change, haul: Int) -> Bool {
   number = named_version(change, haul) else return identical(after.get(haul), before.get(haul))
@@ -85,6 +129,39 @@ spec fn is_applied(before: Draft, after: Draft, book: Logbook, change: Change, h
           == kg_after(change, haul, species, saved_kg(book, haul, number, species))
       }
     }
+}
+
+// Whether the draft has this version of its haul, or else could start from it.
+spec fn can_draft(draft: Draft, book: Logbook, version: Version) -> Bool {
+  revision = draft.get(version.haul) else return has_version(book, version.haul, version.number)
+  revision.replaces == version.number
+}
+
+spec fn kg_so_far(draft: Draft, book: Logbook, version: Version, species: Species) -> Int {
+  revision =
+    draft.get(version.haul) else return saved_kg(book, version.haul, version.number, species)
+  revision.weights.get(species) else 0
+}
+
+// The same as `is_possible`, but read from the draft.
+spec fn can_apply(draft: Draft, book: Logbook, change: Change) -> Bool {
+  match change {
+    :move(source, target, species, kg) => source.haul != target.haul
+      and can_draft(draft, book, source)
+      and can_draft(draft, book, target)
+      and kg <= kg_so_far(draft, book, source, species)
+      and kg_so_far(draft, book, target, species) + kg <= Int.max_value()
+    :reclassify(version, wrong, right, kg) => wrong != right
+      and can_draft(draft, book, version)
+      and kg <= kg_so_far(draft, book, version, wrong)
+      and kg_so_far(draft, book, version, right) + kg <= Int.max_value()
+    :set(version, _, _) => can_draft(draft, book, version)
+  }
+}
+
+proof fn possible_changes_apply(draft: Draft, book: Logbook, done: [Change], change: Change) {
+  require is_draft_of(draft, book, done)
+  claim can_apply(draft, book, change) == is_possible(book, done, change)
 }
 
 proof fn one_more_change(

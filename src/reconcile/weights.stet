@@ -26,6 +26,10 @@ pub fn total_of(hauls: [Weights], species: Species) -> i128 {
 
 // Lists each species that any of the hauls names, once and in alphabetical order.
 pub fn species_in(hauls: [Weights]) -> List<Species> {
+  claim every species: Species {
+    result.has(species) == hauls.any(weights => weights.has(species))
+  }
+
   var found = Set<Species>()
   for weights in hauls { found.extend(weights.keys()) }
   found.keys().sorted()
