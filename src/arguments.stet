@@ -87,7 +87,9 @@ fn SlipOptions.correction(self) -> Correction? {
   Correction { replaces: try @replaces, by: try @by, reason: try @reason }
 }
 
-pub fn ChangeOption.change(self) -> Change {
+pub fn AmendOptions.requested(self) -> List<Change> { @changes.map(option => option.change()) }
+
+fn ChangeOption.change(self) -> Change {
   match self {
     :move(source, target, weight) => :move(source, target, weight.species, weight.kg)
     :reclassify(version, weight, right) =>

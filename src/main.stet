@@ -8,7 +8,8 @@ import chain/draft { DraftError }
 import chain/entries { Amendment, Event }
 import chain/journal { StorageError }
 import chain/logbook { Logbook, Refusal }
-import reconcile/tolerance { disagreements }
+import reconcile/tolerance { all_agree, disagreements }
+import server/wal
 import ./arguments { AmendOptions, Arguments, Command }
 import ./history
 import ./report
@@ -20,8 +21,27 @@ const output_lost: u8 = 4
 
 data Outcome { output: Text, exit_code: u8 = 0 }
 
+// Whatever commands are added, their entries only reach the log by way of the journal's checks.
+claim never uses journal.append except [journal.create, journal.record]
+claim never uses wal.BlockingLog.append except [journal.append]
+claim never uses wal.BlockingLog.checkpoint_if_due
+
 // By the time that this returns, any entry is on disk.
 fn run(folder: Path, command: Command) -> Outcome {
+  // What's saved is what the command asked for. An amendment is drafted from the logbook on disk.
+  claim before journal.append(_, entry) {
+    match command {
+      :new(options) => entry.event == :start(options.tolerance)
+      :haul(options) => entry.event == :haul(options.haul())
+      :slip(options) => entry.event == :slip(options.slip())
+      :amend(options) => last amendment(book, given) returned event
+        and identical(event, entry.event)
+        and given == options
+        and journal.was_opened(book)
+      :check | :show | :history(_) => false
+    }
+  }
+
   output = match command {
     :new(options) => {
       journal.create(folder, options.tolerance)
@@ -39,11 +59,23 @@ fn run(folder: Path, command: Command) -> Outcome {
 }
 
 fn amendment(book: Logbook, options: AmendOptions) -> Event {
-  revisions = draft.revise(book, options.changes.map(option => option.change()))
+  claim if succeeds {
+    result is :amendment(made)
+      and made.by == options.by
+      and made.reason == options.reason
+      and identical(made.revisions, draft.revise(book, options.requested()))
+  }
+
+  revisions = draft.revise(book, options.requested())
   :amendment(Amendment { by: options.by, reason: options.reason, revisions })
 }
 
 fn check_logbook(book: Logbook) -> Outcome {
+  // The check passes exactly when the hauls agree with the slip in force.
+  claim (succeeds and result.exit_code == 0)
+    == (book.slips.last() is some(in_force)
+      and all_agree(book.latest_weights(), in_force.slip.landed, book.tolerance))
+
   latest = book.slips.last() else fail Refusal.not_landed
   agrees = disagreements(book.latest_weights(), latest.slip.landed, book.tolerance).is_empty()
   Outcome {

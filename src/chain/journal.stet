@@ -25,8 +25,23 @@ pub type Receipt {
 // A log that's open for writing, and the logbook that its records gave, if it has any.
 type Opened { log: wal.BlockingLog, book: Logbook? }
 
+// Whether this is the logbook that was read from disk, by a function that opened it to write.
+pub spec fn was_opened(book: Logbook) -> Bool {
+  any open returned opened { identical(opened.book, some(book)) }
+}
+
 // Makes a logbook, and its folder if need be. That can be repeated until it has a haul.
 pub fn create(folder: Path, tolerance: Percent) {
+  // Only an empty log is started, and a logbook is only confirmed if it has this tolerance.
+  claim before append(_, entry) {
+    entry.event == :start(tolerance) and any open returned opened { opened.book is none }
+  }
+
+  claim if succeeds {
+    append returned _
+      or any open returned opened { opened.book is some(book) and book.tolerance == tolerance }
+  }
+
   io.make_folders(folder) catch e { fail StorageError.not_saved("{e}") }
   _lock = lock(folder, shared: false)
   var opened = open(folder)
@@ -86,6 +101,8 @@ pub fn record<E>(folder: Path, prepare: fn(Logbook) -> Event fails E) -> Receipt
 
 // Reads a logbook without changing its files, so it works on a read-only copy.
 pub fn read(folder: Path) -> Logbook {
+  claim never uses files except [files.read, io.lock, io.sync_tree]
+
   _lock = lock(folder, shared: true)
   var found: Logbook? = none
   read_records(folder, record => replay(edit found, record))
