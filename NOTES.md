@@ -38,4 +38,8 @@
 - An entry that's the same as an earlier one is confirmed under its first number, and not added.
 - `new` can be repeated with the same tolerance until the logbook has a haul.
 - The time of an entry comes from the laptop's clock. It's shown in UTC, and decides nothing.
-- The log's files can be read only by the user who made them.
+- A log that has fewer entries than logbook.count says is refused by every command, and left as it
+  is. Removing that file accepts the loss. If it can't be written, the entry is still confirmed,
+  with a warning.
+- The log's files can be read only by the user who made them. logbook.count holds only a number, and
+  has the usual permissions.

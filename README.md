@@ -74,8 +74,17 @@ command line, 3 if the logbook can't be read or saved, and 4 if the output could
 
 ## What's checked at run time
 Each command reads the whole log, tests its checksums and puts every entry through the rules again.
-A log that fails is reported as damaged. Checksums catch accidents, but not someone who rewrites the
-files or puts back an older copy, and `--by` is taken on trust.
+A log that fails is reported as damaged.
+
+Checksums can't tell a log that has lost its end from a write that a power cut tore. So the file
+logbook.count notes how many entries have been confirmed, and a log with fewer is reported as cut
+short. **That has a limit.** The note isn't synced, so after a power cut it may be behind or empty,
+until the next entry is confirmed. A copy may lack it too, as does a logbook that was last written by
+an earlier release. Entries that it doesn't count can be cut off unnoticed: the logbook opens with
+exit code 0, and lacks them. So compare a copy's `history` with the original's.
+
+Nothing catches someone who rewrites the files or puts back an older copy of the whole folder, and
+`--by` is taken on trust.
 
 The time that this takes grows with hauls times amendments. With 300 of each, and 20 species, a
 command takes under 0.1 s.

@@ -87,6 +87,8 @@ fn check_logbook(book: Logbook) -> Outcome {
 fn storage_message(problem: StorageError) -> Text {
   match problem {
     :no_logbook => "this folder has no logbook, or lacks one of its two files"
+    :cut_short(lost) => "the log was cut short, and has lost {lost.with_noun("confirmed entry", "confirmed entries")}; "
+      + "use a whole copy, or remove {journal.count_name} to go on with what's left"
     :cannot_open(why) => "the logbook can't be opened: {why}"
     :not_saved(why) => "the entry wasn't saved: {why}"
     :maybe_saved(why) => "the entry may not be saved, so run the same command again: {why}"

@@ -2,7 +2,7 @@
 import time
 import server/scenarios {
   CommandResult, check_all_or_nothing, check_concurrent, checkpoint, power_loss, read_file,
-  read_file_bytes, set_disk_fault, run_command, write_file,
+  read_file_bytes, remove_file, set_disk_fault, run_command, write_file,
 }
 
 const first_tow =
@@ -376,6 +376,53 @@ test "a damaged logbook is reported, and left as it is" with scenarios {
     result = run_command("trip {each("show", "new --tolerance 10", "slip --buyer Quay cod=1")}")
     expect result.exit_code == 3 and result.stderr.contains("damaged")
     expect read_file_bytes("trip/logbook.0") == log
+  })
+}
+
+// Cuts the log short in the middle of the entry that has these words, as a broken copy might.
+fn cut_log_at(words: Str) -> List<u8> {
+  var log = read_file_bytes("trip/logbook.0") else panic("the log is there")
+  log.truncate(log.find_bytes(words) else panic("an entry has the words"))
+  write_file("trip/logbook.0", log)
+  log
+}
+
+test "a log that has lost confirmed entries is reported, and left as it is" with scenarios {
+  (words, lost) = each(("Quay", "1 confirmed entry"), ("haddock", "3 confirmed entries"))
+  command = each("show", "new --tolerance 10", "haul {third_tow}")
+  after_landing(() => {
+    log = cut_log_at(words)
+    expect run_command("trip {command}") == CommandResult {
+      exit_code: 3,
+      stderr: "haulbook: the log was cut short, and has lost {lost}; "
+        + "use a whole copy, or remove logbook.count to go on with what's left\n",
+    }
+
+    expect read_file_bytes("trip/logbook.0") == log
+  })
+}
+
+// This is the limit that README.md gives.
+test "without a whole count, a log that's cut short opens with what's left" with scenarios {
+  after_landing(() => {
+    _ = cut_log_at("Quay")
+    if each(true, false) {
+      remove_file("trip/logbook.count")
+    } else {
+      write_file("trip/logbook.count", "")
+    }
+
+    expect_refused("check", "no landing slip has been entered")
+    expect ok("show").contains("cod=200 haddock=40")
+  })
+}
+
+test "an entry that's confirmed as a repeat is counted too" with scenarios {
+  after_landing(() => {
+    remove_file("trip/logbook.count")
+    _ = ok("slip --buyer 'Quay Fish' cod=420 haddock=165")
+    _ = cut_log_at("Quay")
+    expect run_command("trip show").stderr.contains("has lost 1 confirmed entry")
   })
 }
 

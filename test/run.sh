@@ -27,3 +27,9 @@ expect 1 'haddock would total 80 kg' amend --by Ann --reason scales --set 1.1 co
 expect 0 '1.2 replaces 1.1' amend --by Ann --reason scales --reclassify 1.1 cod=40 haddock
 expect 0 agrees check
 expect 0 'cod 300 -> 260' history
+
+# A copy that stops in the middle of the slip, and so lacks the amendment too.
+slip_at=$(grep -abo Quay trip/logbook.0 | cut -d: -f1)
+head -c "$slip_at" trip/logbook.0 > cut
+cat cut > trip/logbook.0
+expect 3 'has lost 2 confirmed entries' history

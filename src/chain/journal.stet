@@ -13,7 +13,16 @@ import ./logbook { Logbook, Refusal, holds }
 
 const log_name = "logbook"
 
-pub type StorageError = no_logbook | cannot_open(Text) | not_saved(Text) | maybe_saved(Text)
+// A log that has lost its end looks like one whose last write was torn by a power cut. To tell them
+// apart, this file has the number of records that the log held when an entry was last confirmed.
+pub const count_name = "logbook.count"
+
+pub type StorageError =
+  | no_logbook
+  | cut_short(lost: Int)
+  | cannot_open(Text)
+  | not_saved(Text)
+  | maybe_saved(Text)
 
 // Says that an entry is on disk. Only this module can make one.
 pub type Receipt {
@@ -44,6 +53,7 @@ pub fn create(folder: Path, tolerance: Percent) {
 
   io.make_folders(folder) catch e { fail StorageError.not_saved("{e}") }
   _lock = lock(folder, shared: false)
+  if noted_count(folder) > 0 { _ = read_records(folder, _ => true) }
   var opened = open(folder)
   if opened.book is some(book) {
     if book.tolerance != tolerance or not book.hauls.is_empty() { fail Refusal.already_started }
@@ -87,15 +97,21 @@ pub fn record<E>(folder: Path, prepare: fn(Logbook) -> Event fails E) -> Receipt
   }
 
   _lock = lock(folder, shared: false)
-  read_records(folder, _ => true)  // Opening the log would make one in a folder that has none.
+
+  // Opening the log would make one in a folder that has none, and trim one that was cut short.
+  count = read_records(folder, _ => true)
   var opened = open(folder)
   var book = opened.book else fail StorageError.no_logbook
   event = prepare(book)
-  if book.number_of(event) is some(number) { return Receipt { event, number, is_repeat: true } }
+  if book.number_of(event) is some(number) {
+    note_count(folder, count)
+    return Receipt { event, number, is_repeat: true }
+  }
 
   entry = Entry { recorded_at: Clock.now(), event }
   number = book.add(entry)
   append(edit opened.log, entry)
+  note_count(folder, count + 1)
   Receipt { event, number, is_repeat: false }
 }
 
@@ -105,7 +121,7 @@ pub fn read(folder: Path) -> Logbook {
 
   _lock = lock(folder, shared: true)
   var found: Logbook? = none
-  read_records(folder, record => replay(edit found, record))
+  _ = read_records(folder, record => replay(edit found, record))
   book = found else fail StorageError.no_logbook
 
   // A writer that was killed may have left its entry unsynced, and whoever sees that entry won't
@@ -128,10 +144,38 @@ fn lock(folder: Path, shared: Bool) -> io.Lock {
   }
 }
 
-fn read_records(folder: Path, handle: fn([u8]) -> Bool) {
-  wal.read(folder, log_name, handle) catch e {
+// Returns the number of records, or fails if the log is known to have had more.
+fn read_records(folder: Path, handle: fn([u8]) -> Bool) -> Int {
+  var count = 0
+  wal.read(folder, log_name, record => {
+    count += 1
+    handle(record)
+  }) catch e {
     if e.cause is :missing { fail StorageError.no_logbook }
     fail StorageError.cannot_open(e.operator_message())
+  }
+
+  noted = noted_count(folder)
+  if count < noted { fail StorageError.cut_short(noted - count) }
+  count
+}
+
+// A note that's missing, or that a power cut left incomplete, vouches for no records.
+fn noted_count(folder: Path) -> Int {
+  note = io.read("{folder}/{count_name}") catch e {
+    if e.reason is :missing { return 0 }
+    fail StorageError.cannot_open("{e}")
+  }
+
+  note.strip_suffix("\n")?.parse_digits(10) else 0
+}
+
+// Only records that are already synced may be counted, or a power cut would look like damage. A
+// count that's too low does no such harm, so the note isn't synced, and the entry stands without
+// it.
+fn note_count(folder: Path, count: Int) {
+  io.save("{folder}/{count_name}", "{count}\n", durable: false) catch e {
+    Log.line("haulbook: the entry is saved, but the count of entries wasn't: {e}")
   }
 }
 
