@@ -1,9 +1,12 @@
 // These tests run the real main on a simulated machine.
+import random
 import time
 import server/scenarios {
   CommandResult, check_all_or_nothing, check_concurrent, checkpoint, power_loss, read_file,
   read_file_bytes, remove_file, set_disk_fault, run_command, write_file,
 }
+import ./model
+import ./random_requests { next_request }
 
 const first_tow =
   "--gear-in 2027-01-04T06:00:00Z --gear-out 2027-01-04T09:30:00Z --lat 57.25 --lon -1.5"
@@ -511,6 +514,44 @@ test "amendments match a simple model" (requests: [Request; 12], stale_step: Ste
         expect shown[at + 1][5..].join(" ")
           == if caught.is_empty() { "nothing" } else { caught.join(" ") }
       }
+    }
+  })
+}
+
+// What a command printed, in the form that the model gives it.
+fn plain_lines(output: Str) -> List<Text> {
+  without_clock(output).lines().map(line => line.words().list().join(" "))
+}
+
+test "a whole trip matches a model, and so do show, check and history" (seed: u64) with scenarios {
+  set_time_limit(120s)
+  on_laptop(() => {
+    var rng = random.new(seed), earlier = List<model.Request>()
+    var trip = model.Trip { tolerance: [0, 1, 250, 1000, 3333, 10_000][rng.below(6)] }
+    start_logbook(trip.percent())
+    for _ in 0..40 {
+      request = next_request(edit rng, trip, earlier)
+      result = run_command("trip {request.command()}")
+      match trip.enter(request) {
+        :added(entry) => {
+          expect (result.exit_code, result.stdout) == (0, "confirmed: {entry}\n")
+          earlier.push(request)
+        }
+        :repeat(entry) => expect (result.exit_code, result.stdout)
+          == (0, "confirmed: {entry}, which was already in the logbook\n")
+        :refused => expect (result.exit_code, result.stdout) == (1, "")
+      }
+
+      if rng.below(4) == 0 { power_loss() }
+      expect plain_lines(ok("show")) == trip.show()
+      checked = run_command("trip check")
+      expect checked.exit_code == if trip.agrees() { 0 } else { 1 }
+      expect plain_lines(checked.stdout) == trip.check()
+    }
+
+    expect plain_lines(ok("history")) == trip.history(none)
+    for haul in 1..=trip.hauls.size {
+      expect plain_lines(ok("history {haul}")) == trip.history(haul)
     }
   })
 }

@@ -1,0 +1,275 @@
+// A plain model of a whole trip, written from SPEC.md, NOTES.md and README.md. It shares nothing
+// with the program. It gives each command's words and what that should print, with single spaces
+// between columns, and TIME for the laptop's clock.
+
+pub const species: List<Text> = ["cod", "haddock", "ling"]
+
+// A weight for each of `species`, or none where it isn't listed.
+pub type Catch = [Int?; 3]
+
+pub data Name { haul: Int, version: Int }
+
+pub type Edit =
+  | move(source: Name, target: Name, fish: Int, kg: Int)
+  | reclassify(Name, wrong: Int, right: Int, kg: Int)
+  | set(Name, fish: Int, kg: Int)
+
+pub data Signature { by: Text, reason: Text }
+pub data Slip { buyer: Text, landed: Catch, corrects: (Int, Signature)? }
+
+// A haul is told apart by its latitude.
+pub type Request = haul(latitude: Int, Catch) | slip(Slip) | amend(Signature, List<Edit>)
+
+pub type Answer = added(Text) | repeat(Text) | refused
+
+pub data Haul { latitude: Int, versions: List<Catch> }
+pub data Revised { name: Name, weights: Catch }
+pub data Amendment { signature: Signature, revised: List<Revised>, slip: Int }
+
+pub data Trip {
+  tolerance: Int,  // in hundredths of a percent
+  hauls: List<Haul> = [],
+  slips: List<Slip> = [],
+  amendments: List<Amendment> = [],
+}
+
+const gear_in = "2027-01-04T06:00:00Z"
+const gear_out = "2027-01-04T09:30:00Z"
+
+pub fn Request.command(self) -> Text {
+  match self {
+    :haul(latitude, weights) =>
+      "haul --gear-in {gear_in} --gear-out {gear_out} --lat {latitude} --lon 0 {listed(weights)}"
+    :slip(slip) => "slip --buyer {slip.buyer} {listed(slip.landed)}"
+      + if slip.corrects is some((number, signature)) {
+        " --replaces {number} {signature.options()}"
+      } else {
+        ""
+      }
+    :amend(signature, edits) =>
+      "amend {signature.options()} {edits.map(change => change.option()).join(" ")}"
+  }
+}
+
+fn Signature.options(self) -> Text { "--by {@by} --reason {@reason}" }
+fn Name.words(self) -> Text { "{@haul}.{@version}" }
+fn Name.next(self) -> Text { "{@haul}.{@version + 1}" }
+
+fn Edit.option(self) -> Text {
+  match self {
+    :move(source, target, fish, kg) =>
+      "--move {source.words()} {target.words()} {species[fish]}={kg}"
+    :reclassify(name, wrong, right, kg) =>
+      "--reclassify {name.words()} {species[wrong]}={kg} {species[right]}"
+    :set(name, fish, kg) => "--set {name.words()} {species[fish]}={kg}"
+  }
+}
+
+fn listed(weights: Catch) -> Text {
+  [0, 1, 2].filter_map(fish => weights[fish].map(kg => "{species[fish]}={kg}")).join(" ")
+}
+
+fn shown(weights: Catch) -> Text {
+  if listed(weights) == "" { "nothing" } else { listed(weights) }
+}
+
+fn changes(before: Catch, after: Catch) -> List<Text> {
+  [0, 1, 2]
+    .filter(fish => (before[fish] else 0) != (after[fish] else 0))
+    .map(fish => "{species[fish]} {before[fish] else 0} -> {after[fish] else 0}")
+}
+
+pub fn Haul.latest(self) -> Catch { @versions[@versions.size - 1] }
+
+pub fn Trip.total(self, fish: Int) -> Int { @hauls.sum(haul => haul.latest()[fish] else 0) }
+
+// The most whole kilograms that are within the tolerance, found by counting.
+pub fn Trip.margin(self, landed: Int) -> Int {
+  var kg = 0
+  while (kg + 1) * 10_000 <= landed * @tolerance { kg += 1 }
+  kg
+}
+
+pub fn Trip.agrees(self) -> Bool {
+  slip = @slips.last() else return false
+  [0, 1, 2].all(fish => {
+    landed = slip.landed[fish] else return true
+    (@total(fish) - landed).abs() <= @margin(landed)
+  })
+}
+
+pub fn Trip.enter(edit self, request: Request) -> Answer {
+  match request {
+    :haul(latitude, weights) => {
+      if @hauls.find_where(haul => haul.latitude == latitude) is some(at) {
+        return if @hauls[at].versions[0] == weights { :repeat("haul {at + 1}") } else { :refused }
+      }
+
+      if not @slips.is_empty() { return :refused }
+      @hauls.push(Haul { latitude, versions: [weights] })
+      :added("haul {@hauls.size}")
+    }
+    :slip(slip) => {
+      if @slips.find(slip) is some(at) { return :repeat("slip {at + 1}") }
+      in_force = if @slips.is_empty() { none } else { some(@slips.size) }
+      if @hauls.is_empty() or slip.corrects.map(it => it.0) != in_force { return :refused }
+      @slips.push(slip)
+      :added("slip {@slips.size}")
+    }
+    :amend(signature, edits) => @amend(signature, edits)
+  }
+}
+
+fn Trip.amend(edit self, signature: Signature, edits: [Edit]) -> Answer {
+  revised = @revise(edits) else return :refused
+  versions = revised.map(one => "{one.name.next()} replaces {one.name.words()}").join(", ")
+  for at, earlier in @amendments {
+    is_same =
+      earlier.revised.sorted_by(one => one.name.haul) == revised.sorted_by(one => one.name.haul)
+    if is_same and earlier.signature == signature {
+      return :repeat("amendment {at + 1} ({versions})")
+    }
+  }
+
+  var after = copy self
+  for one in revised {
+    if one.name.version != @hauls[one.name.haul - 1].versions.size { return :refused }
+    after.hauls[one.name.haul - 1].versions.push(one.weights)
+  }
+
+  if not after.agrees() { return :refused }
+  @hauls = after.hauls
+  @amendments.push(Amendment { signature, revised, slip: @slips.size })
+  :added("amendment {@amendments.size} ({versions})")
+}
+
+fn Trip.version(self, name: Name) -> Catch? {
+  try (try @hauls.get(name.haul - 1)).versions.get(name.version - 1)
+}
+
+// The new versions, in the order that their hauls were first named, or none if they make no sense.
+fn Trip.revise(self, edits: [Edit]) -> List<Revised>? {
+  var revised = List<Revised>()
+  for change in edits {
+    match change {
+      :move(source, target, fish, kg) => {
+        if source.haul == target.haul { return none }
+        _ = try @weigh(edit revised, source, fish, had => had - kg)
+        _ = try @weigh(edit revised, target, fish, had => had + kg)
+      }
+      :reclassify(name, wrong, right, kg) => {
+        if wrong == right { return none }
+        _ = try @weigh(edit revised, name, wrong, had => had - kg)
+        _ = try @weigh(edit revised, name, right, had => had + kg)
+      }
+      :set(name, fish, kg) => _ = try @weigh(edit revised, name, fish, _ => kg)
+    }
+  }
+
+  for one in revised {
+    if changes(try @version(one.name), one.weights).is_empty() { return none }
+  }
+
+  revised
+}
+
+// Gives one species in one version a new weight, and returns it, or none if that can't be done.
+fn Trip.weigh(
+  self,
+  edit revised: List<Revised>,
+  name: Name,
+  fish: Int,
+  new_kg: fn(Int) -> Int,
+) -> Int? {
+  if not revised.any(one => one.name.haul == name.haul) {
+    revised.push(Revised { name, weights: try @version(name) })
+  }
+
+  at = try revised.find_where(one => one.name == name)
+  kg = new_kg(revised[at].weights[fish] else 0)
+  revised[at].weights[fish] = if kg == 0 { none } else { kg }
+  if kg < 0 { none } else { kg }
+}
+
+pub fn Trip.percent(self) -> Text {
+  "{@tolerance / 100}.{(@tolerance % 100).zero_pad(2)}".trim_suffix("0").trim_suffix(".0")
+}
+
+pub fn Trip.show(self) -> List<Text> {
+  var lines: List<Text> = ["version gear in gear out position kg"]
+  for at, haul in @hauls {
+    lines.push(
+      "{at + 1}.{haul.versions.size} {gear_in} {gear_out} {haul.latitude}, 0 {shown(haul.latest())}"
+    )
+  }
+
+  lines
+}
+
+pub fn Trip.check(self) -> List<Text> {
+  slip = @slips.last() else return []
+  var lines: List<Text> = [
+    "slip {@slips.size}, with a tolerance of {@percent()}%",
+    "species logged landed allowed",
+  ]
+
+  for fish, name in species {
+    total = @total(fish)
+    if slip.landed[fish] is some(landed) {
+      (least, most) = (landed - @margin(landed), landed + @margin(landed))
+      verdict = if total < least { "too low" } else if total > most { "too high" } else { "agrees" }
+      lines.push("{name} {total} {landed} {least} to {most} {verdict}")
+    } else if @hauls.any(haul => haul.latest()[fish] is not none) {
+      lines.push("{name} {total} not on the slip")
+    }
+  }
+
+  lines
+}
+
+pub fn Trip.history(self, only_haul: Int?) -> List<Text> {
+  var lines: List<Text> = ["tolerance: {@percent()}%"]
+  for number in 1..=@hauls.size {
+    if (only_haul else number) == number { lines += @haul_history(number) }
+  }
+
+  for at, slip in @slips {
+    lines += ["", "slip {at + 1} weighed by {slip.buyer}, entered TIME"]
+    if slip.corrects is some((number, signature)) {
+      lines += ["replaces slip {number}, by {signature.by}", "reason: {signature.reason}"]
+    }
+
+    lines.push("kg: {shown(slip.landed)}")
+  }
+
+  lines
+}
+
+fn Trip.haul_history(self, number: Int) -> List<Text> {
+  haul = @hauls[number - 1]
+  var lines: List<Text> = [
+    "",
+    "haul {number} {gear_in} to {gear_out}, at {haul.latitude}, 0",
+    "{number}.1 recorded at sea, TIME",
+    "kg: {shown(haul.versions[0])}",
+  ]
+
+  for version in 1..haul.versions.size {
+    name = Name { haul: number, version }
+    at = @amendments.find_where(made => made.revised.any(one => one.name == name))
+      else panic("an amendment made each later version")
+    made = @amendments[at]
+    lines += [
+      "{name.next()} replaces {name.words()}, TIME",
+      "amendment {at + 1} by {made.signature.by}, reconciled with slip {made.slip}",
+      "reason: {made.signature.reason}",
+      "changed: {changes(haul.versions[version - 1], haul.versions[version]).join(", ")}",
+    ]
+
+    others = made.revised.filter(one => one.name != name).map(one => one.name.next())
+    if not others.is_empty() { lines.push("together with: {others.join(", ")}") }
+    lines.push("kg: {shown(haul.versions[version])}")
+  }
+
+  lines
+}
