@@ -26,21 +26,25 @@ claim never uses journal.append except [journal.create, journal.record]
 claim never uses wal.BlockingLog.append except [journal.append]
 claim never uses wal.BlockingLog.checkpoint_if_due
 
+// An amendment has to have been drafted from the logbook that's on disk.
+spec fn is_asked_for(command: Command, event: Event) -> Bool {
+  match command {
+    :new(options) => event == :start(options.tolerance)
+    :haul(options) => event == :haul(options.haul())
+    :slip(options) => event == :slip(options.slip())
+    :amend(options) => last amendment(book, given) returned drafted
+      and identical(drafted, event)
+      and given == options
+      and journal.was_opened(book)
+    :check | :show | :history(_) => false
+  }
+}
+
 // By the time that this returns, any entry is on disk.
 fn run(folder: Path, command: Command) -> Outcome {
-  // What's saved is what the command asked for. An amendment is drafted from the logbook on disk.
-  claim before journal.append(_, entry) {
-    match command {
-      :new(options) => entry.event == :start(options.tolerance)
-      :haul(options) => entry.event == :haul(options.haul())
-      :slip(options) => entry.event == :slip(options.slip())
-      :amend(options) => last amendment(book, given) returned event
-        and identical(event, entry.event)
-        and given == options
-        and journal.was_opened(book)
-      :check | :show | :history(_) => false
-    }
-  }
+  // What's saved is what the command asked for, and so is what's confirmed, even as a repeat.
+  claim before journal.append(_, entry) { is_asked_for(command, entry.event) }
+  claim before report.confirmation(receipt) { is_asked_for(command, receipt.event) }
 
   output = match command {
     :new(options) => {
