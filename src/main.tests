@@ -371,6 +371,26 @@ test "a failing disk confirms nothing, and the entry can be made once it works" 
   })
 }
 
+test "when a disk fails partway through an entry, the message says what became of it"
+    with scenarios {
+  after_landing(() => {
+    set_disk_fault(:error_after(each(0..8)), optional: true)
+    result = run_command("trip {amend} {reconciling}")
+    set_disk_fault(:ok)
+    power_loss()
+    is_saved = ok("show").contains("cod=260")
+    if result.exit_code == 0 {
+      expect is_saved and result.stdout.starts_with("confirmed: amendment 1 ")
+    } else {
+      expect result.exit_code == 3 and result.stdout == ""
+      expect not is_saved
+        or result.stderr.contains("may not be saved, so run the same command again")
+    }
+
+    expect run_command("trip {amend} {reconciling}").stdout.starts_with("confirmed: amendment 1 ")
+  })
+}
+
 test "a damaged logbook is reported, and left as it is" with scenarios {
   after_landing(() => {
     var log = read_file_bytes("trip/logbook.0") else panic("the log is there")
