@@ -24,7 +24,17 @@ data Outcome { output: Text, exit_code: u8 = 0 }
 // Whatever commands are added, their entries only reach the log by way of the journal's checks.
 claim never uses journal.append except [journal.create, journal.record]
 claim never uses wal.BlockingLog.append except [journal.append]
-claim never uses wal.BlockingLog.checkpoint_if_due
+
+// Nothing else changes a file, so nothing rewrites or removes the log.
+claim never uses files except [
+  files.read,
+  io.lock,
+  io.make_folders,
+  io.sync_tree,
+  journal.open,
+  journal.append,
+  journal.note_count,
+]
 
 // An amendment has to have been drafted from the logbook that's on disk.
 spec fn is_asked_for(command: Command, event: Event) -> Bool {
