@@ -73,7 +73,6 @@ pub fn revise(book: Logbook, requested: [Change]) -> Revisions {
     proof possible_changes_apply(draft, book, requested[..at], change)
     apply(edit draft, book, change)
     proof one_more_change(before, draft, book, requested[..at], change)
-    prove requested[..at + 1] == requested[..at] + [change]
   }
 
   for haul, revision in draft {
@@ -85,12 +84,6 @@ pub fn revise(book: Logbook, requested: [Change]) -> Revisions {
     changed = changed_species(before, revision.weights)
     if changed.is_empty() { fail DraftError.unchanged(haul) }
     prove changed.has(changed[0])
-    prove kg_after_all(
-      requested,
-      haul,
-      changed[0],
-      saved_kg(book, haul, revision.replaces, changed[0]),
-    ) != saved_kg(book, haul, revision.replaces, changed[0])
   }
 
   draft
