@@ -54,23 +54,45 @@ The exit code is 0 for success, 1 for a refusal or a `check` that disagrees, 2 f
 command line, 3 if the logbook can't be read or saved, and 4 if the output couldn't be written.
 
 ## What's proved
-- An amendment is accepted exactly when there's a slip, it names the latest version of each haul that
-  it revises, and every species on the slip then totals within the tolerance.
+When an entry is accepted:
+- A haul is accepted exactly when there's no slip yet, and no other haul has its times and position.
+- A slip is accepted exactly when there's a haul, and it's either the first and corrects nothing, or
+  corrects the slip in force. So the slips form one chain.
+- Changes make an amendment exactly when each is possible in its turn, and each haul that they name
+  ends up different. It's then accepted exactly when there's a slip, it names the latest version of
+  each haul that it revises, and every species on the slip then totals within the tolerance.
+- `check` passes exactly when the hauls agree with the slip in force.
+
+What an entry does:
 - No entry changes or removes a haul made at sea, a version, an amendment, a slip or the tolerance.
   One that's refused leaves the logbook as it was.
 - Each version replaces the one just before it, so a chain never forks or loops. A haul's later
   versions are exactly those that the amendments gave it.
-- No two hauls have the same times and position, and none is added after landing.
-- Moving weight keeps each species' total over the two hauls, and reclassifying keeps the haul's
-  total. That the command applies them to the hauls that you named is only tested.
-- A haul, slip or amendment is written only after those rules have accepted it, and a new one gets
-  its receipt only after the write-ahead log has reported it synced.
+- The amendment that's saved has your name and reason, and revises just the versions that you named,
+  by just the weights that you gave. It keeps the trip's total of each species that it doesn't set
+  or reclassify, and without a `--set` it keeps the total of all species together.
+
+What's confirmed:
+- The entry that's written or confirmed is the one that the command asked for. It's written only
+  after the rules have accepted it into the logbook that was read from disk, and only if that
+  doesn't hold it already.
+- A new entry gets its receipt only after the write-ahead log has reported it synced. A repeat gets
+  one only if the logbook holds an entry with every detail the same, under the number that's given.
+- The records of the entries that were accepted, replayed in order, give that very logbook again.
+
+The proofs begin once the command line has been turned into a haul, a slip or a list of changes, and
+end before anything is printed. They stop at the write-ahead log too, and cover one command at a
+time. They don't say that a command never panics.
 
 ## What's only tested
-- That a confirmed entry survives a power cut, whole and counted once. The tests simulate kills,
-  power cuts and a failing disk at each file operation. It depends on a disk that keeps what it syncs.
+- That the log gives back each confirmed record after a power cut, whole, once and in order. The
+  tests simulate kills, power cuts and a failing disk at each file operation. It depends on a disk
+  that keeps what it syncs.
+- That an entry which the rules accept, or a repeat, does get confirmed when the disk works.
+- That a log which is damaged or cut short is reported, and a power cut isn't mistaken for that.
 - That commands which run at the same time take turns.
-- Reading the command line, and all that's printed. Amendments are also compared with a simple model.
+- Reading the command line, and all that's printed. Random trips, with repeats, corrected slips and
+  several tolerances, are compared with a plain model, as are their `show`, `check` and `history`.
 
 ## What's checked at run time
 Each command reads the whole log, tests its checksums and puts every entry through the rules again.
@@ -79,9 +101,9 @@ A log that fails is reported as damaged.
 Checksums can't tell a log that has lost its end from a write that a power cut tore. So the file
 logbook.count notes how many entries have been confirmed, and a log with fewer is reported as cut
 short. **That has a limit.** The note isn't synced, so after a power cut it may be behind or empty,
-until the next entry is confirmed. A copy may lack it too, as does a logbook that was last written by
-an earlier release. Entries that it doesn't count can be cut off unnoticed: the logbook opens with
-exit code 0, and lacks them. So compare a copy's `history` with the original's.
+until the next entry is confirmed. A copy may lack it too, as does a logbook that was last written
+by an earlier release. Entries that it doesn't count can be cut off unnoticed: the logbook opens
+with exit code 0, and lacks them. So compare a copy's `history` with the original's.
 
 Nothing catches someone who rewrites the files or puts back an older copy of the whole folder, and
 `--by` is taken on trust.
@@ -90,5 +112,6 @@ The time that this takes grows with hauls times amendments. With 300 of each, an
 command takes under 0.1 s.
 
 ## The code
-src/reconcile has the rules for weights and can't reach anything outside. src/chain has the chains of
-versions and their log on disk. The rest of src is the command.
+src/reconcile has the rules for weights and can't reach anything outside. src/chain has the chains
+of versions and their log on disk. The rest of src is the command, and src/model.tests is the model
+that it's compared with.
