@@ -54,14 +54,15 @@ The exit code is 0 for success, 1 for a refusal or a `check` that disagrees, 2 f
 command line, 3 if the logbook can't be read or saved, and 4 if the output couldn't be written.
 
 ## What's proved
-When an entry is accepted:
+When an entry that isn't a repeat is accepted:
 - A haul is accepted exactly when there's no slip yet, and no other haul has its times and position.
 - A slip is accepted exactly when there's a haul, and it's either the first and corrects nothing, or
   corrects the slip in force. So the slips form one chain.
 - Changes make an amendment exactly when each is possible in its turn, and each haul that they name
   ends up different. It's then accepted exactly when there's a slip, it names the latest version of
   each haul that it revises, and every species on the slip then totals within the tolerance.
-- `check` passes exactly when the hauls agree with the slip in force.
+
+`check` passes exactly when the hauls agree with the slip in force.
 
 What an entry does:
 - No entry changes or removes a haul made at sea, a version, an amendment, a slip or the tolerance.
@@ -98,6 +99,9 @@ time. They don't say that a command never panics.
 Each command reads the whole log, tests its checksums and puts every entry through the rules again.
 A log that fails is reported as damaged.
 
+The time that this takes grows with hauls times amendments. With 300 of each, and 20 species, a
+command takes under 0.1 s.
+
 Checksums can't tell a log that has lost its end from a write that a power cut tore. So the file
 logbook.count notes how many entries have been confirmed, and a log with fewer is reported as cut
 short. **That has a limit.** The note isn't synced, so after a power cut it may be behind or empty,
@@ -107,9 +111,6 @@ with exit code 0, and lacks them. So compare a copy's `history` with the origina
 
 Nothing catches someone who rewrites the files or puts back an older copy of the whole folder, and
 `--by` is taken on trust.
-
-The time that this takes grows with hauls times amendments. With 300 of each, and 20 species, a
-command takes under 0.1 s.
 
 ## The code
 src/reconcile has the rules for weights and can't reach anything outside. src/chain has the chains
