@@ -240,6 +240,19 @@ test "an amendment has to reconcile every species, even those that it doesn't to
   })
 }
 
+// A name that's pasted from the buyer's slip may have characters that nobody can see.
+test "a species can't be counted apart under a name that looks the same" with scenarios {
+  twin = each("sea\u{A0}bass", "sea  bass", "sea bass\u{200B}", "\u{FEFF}sea bass")
+  at_sea(() => {
+    _ = ok("haul {third_tow} 'sea bass=100'")
+    _ = ok("slip --buyer Quay 'sea bass=100'")
+    expect_refused(
+      "{amend} --set 1.1 '{twin}=100'",
+      "sea bass would total 200 kg, and has to be 90 to 110",
+    )
+  })
+}
+
 test "a version is replaced only once" with scenarios {
   after_landing(() => {
     _ = ok("{amend} {reconciling}")
