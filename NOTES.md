@@ -25,8 +25,9 @@
 
 ## Other rules
 - A tolerance is from 0 to 100, with up to two decimal places. A position has up to six.
-- A species is any name without `=` or a control character. It's kept in lower case, so `COD` and
-  `cod` are the same, and it can't be listed twice in one haul or slip.
+- A species is any name without `=` or a control character. It's kept in lower case (`ß` as `ss`),
+  with single spaces and no invisible characters, so `SEA  BASS` and `sea bass` are the same. It
+  can't be listed twice in one haul or slip.
 - The gear has to come out after it went in. Hauls may overlap, as lines and pots do, may be entered
   in any order, and may have caught nothing.
 - A haul's times and position can't be amended. Its weights can, but only after landing.

@@ -125,10 +125,12 @@ pub Weight is FromText {
   }
 }
 
-// "COD" on a slip has to meet "Cod" in a haul, so a species is kept in one spelling.
+// "SEA BASS" on a slip has to meet "Sea bass" in a haul, whatever spaces or invisible characters
+// were pasted with it. So a species is kept in one spelling.
 fn read_species(name: Str) -> Species? {
   if name.chars.any(c => c == '=' or c.is_unsafe_to_print()) { return none }
-  Species.of(unicode.name_key(name))
+  visible = unicode.split_where(name, c => unicode.is_default_ignorable(c)).join("")
+  Species.of(unicode.name_key(unicode.words(visible).join(" ")))
 }
 
 fn by_species(weights: [Weight]) -> Weights {
