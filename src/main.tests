@@ -300,6 +300,11 @@ test "an amendment that makes no sense is turned away" with scenarios {
   })
 }
 
+test "an amendment can't have an author or a reason that the inspector can't see" with scenarios {
+  signature = each("--by \u{200E} --reason scales", "--by Ann --reason \u{200B}")
+  after_landing(() => expect_invalid("amend {signature} {reconciling}", "can't be blank"))
+}
+
 test "whatever fails, an amendment revises all of its hauls or none" with scenarios {
   after_landing(() => check_all_or_nothing("trip {amend} {reconciling}", reads: ["trip show"]))
 }
