@@ -28,6 +28,7 @@
 - A species is any name without `=` or a control character. It's kept in lower case (`ß` as `ss`),
   with single spaces and no invisible characters, so `SEA  BASS` and `sea bass` are the same. It
   can't be listed twice in one haul or slip.
+- A buyer, an author or a reason needs more than spaces, control characters and invisible ones.
 - The gear has to come out after it went in. Hauls may overlap, as lines and pots do, may be entered
   in any order, and may have caught nothing.
 - A haul's times and position can't be amended. Its weights can, but only after landing.

@@ -18,6 +18,13 @@ pub type Command =
   | show                 // list the hauls as they stand
   | history(haul: Int?)  // show every version of one haul or of all, and why it changed
 
+// This asks more than Words does, which has to go on reading every name that's already in a log.
+pub type Legible = Words where it.chars.any(c => is_legible(c)), "can't be blank"
+
+fn is_legible(c: Char) -> Bool {
+  not (c.is_space() or c.is_unsafe_to_print() or unicode.is_default_ignorable(c))
+}
+
 pub data NewOptions {
   tolerance: Percent,  // how far a species may be from its landed weight
 }
@@ -33,10 +40,10 @@ pub data HaulOptions {
     names_each_once(weights), "a species is listed twice"
 
 pub data SlipOptions {
-  buyer: Words,           // who weighed the catch
+  buyer: Legible,         // who weighed the catch
   replaces: Int?,         // the number of the slip that this one corrects
-  by: Words?,             // who is correcting it
-  reason: Words?,         // why
+  by: Legible?,           // who is correcting it
+  reason: Legible?,       // why
   weights: List<Weight>,  // the weighed catch
 }
   where not weights.is_empty(), "a slip needs at least one species",
@@ -45,8 +52,8 @@ pub data SlipOptions {
     "--replaces, --by and --reason go together"
 
 pub data AmendOptions {
-  by: Words,      // who is amending the logbook
-  reason: Words,  // why, for an inspector to read
+  by: Legible,      // who is amending the logbook
+  reason: Legible,  // why, for an inspector to read
   changes: List<ChangeOption>,
 } where not changes.is_empty(), "an amendment needs a --move, a --reclassify or a --set"
 
