@@ -2,8 +2,8 @@
 import random
 import time
 import server/scenarios {
-  CommandResult, check_all_or_nothing, check_concurrent, checkpoint, power_loss, read_file,
-  read_file_bytes, remove_file, set_disk_fault, run_command, write_file,
+  CommandResult, DiskFault, check_all_or_nothing, check_concurrent, checkpoint, power_loss,
+  read_file, read_file_bytes, remove_file, set_disk_fault, run_command, write_file,
 }
 import ./model
 import ./random_requests { next_request }
@@ -406,6 +406,21 @@ test "when a disk fails partway through an entry, the message says what became o
     }
 
     expect run_command("trip {amend} {reconciling}").stdout.starts_with("confirmed: amendment 1 ")
+  })
+}
+
+// The first run may have been killed after it saved the entry, so the skipper runs it again.
+test "an entry that's in the logbook is never said not to be saved" with scenarios {
+  command = each("haul {first_tow} cod=5", "new --tolerance 10")
+  fault = each(DiskFault.full, DiskFault.error)
+  on_laptop(() => {
+    start_logbook("10")
+    simulate(only: [:crash], () => { _ = run_command("trip {command}") })
+    set_disk_fault(fault, optional: true)
+    again = run_command("trip {command}")
+    set_disk_fault(:ok)
+    is_saved = command.starts_with("new") or ok("show").contains("cod=5")
+    expect not (is_saved and again.stderr.contains("wasn't saved"))
   })
 }
 
