@@ -51,6 +51,9 @@ pub fn create(folder: Path, tolerance: Percent) {
       or any open returned opened { opened.book is some(book) and book.tolerance == tolerance }
   }
 
+  // An earlier run may have started it, so only a write that was tried can say it's not there.
+  claim if fails StorageError.not_saved(_) { append failed StorageError.not_saved(_) }
+
   io.make_folders(folder) catch e { fail StorageError.not_saved("{e}") }
   _lock = lock(folder, shared: false)
   if noted_count(folder) > 0 { _ = read_records(folder, _ => true) }
@@ -95,6 +98,9 @@ pub fn record<E>(folder: Path, prepare: fn(Logbook) -> Event fails E) -> Receipt
       opened.book is some(book) and every number: Int { not holds(book, entry.event, number) }
     }
   }
+
+  // An earlier run may have saved the entry, so only a write that was tried can say it's not there.
+  claim if fails StorageError.not_saved(_) { append failed StorageError.not_saved(_) }
 
   _lock = lock(folder, shared: false)
 
@@ -196,6 +202,9 @@ fn open(folder: Path) -> Opened {
 fn append(edit log: wal.BlockingLog, entry: Entry) {
   claim if succeeds { wal.BlockingLog.append returned _ }
   claim before wal.BlockingLog.append(_, record) { record == bytes.encode(entry) }
+  claim if fails StorageError.not_saved(_) {
+    any wal.BlockingLog.append failed problem { problem.had_no_effect() }
+  }
 
   log.append(bytes.encode(entry)) catch e {
     if e.had_no_effect() { fail StorageError.not_saved(e.operator_message()) }
