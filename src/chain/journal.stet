@@ -54,7 +54,7 @@ pub fn create(folder: Path, tolerance: Percent) {
   // An earlier run may have started it, so only a write that was tried can say it's not there.
   claim if fails StorageError.not_saved(_) { append failed StorageError.not_saved(_) }
 
-  io.make_folders(folder) catch e { fail StorageError.not_saved("{e}") }
+  io.make_folders(folder) catch e { fail StorageError.cannot_open("{e}") }
   _lock = lock(folder, shared: false)
   if noted_count(folder) > 0 { _ = read_records(folder, _ => true) }
   var opened = open(folder)
@@ -195,7 +195,7 @@ fn open(folder: Path) -> Opened {
     fail StorageError.cannot_open(e.operator_message())
   }
 
-  if not log.repair() { fail StorageError.not_saved("the disk is full or failing") }
+  if not log.repair() { fail StorageError.cannot_open("the disk is full or failing") }
   Opened { log, book: found }
 }
 
