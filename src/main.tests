@@ -458,6 +458,22 @@ test "a log that has lost confirmed entries is reported, and left as it is" with
   })
 }
 
+test "an entry that was confirmed just before a power cut is missed if it's lost" with scenarios {
+  after_landing(() => {
+    power_loss()
+    _ = cut_log_at("Quay")
+    expect run_command("trip show").stderr.contains("has lost 1 confirmed entry")
+  })
+}
+
+test "a copy that stopped before it reached the count doesn't pass for a whole one" with scenarios {
+  after_landing(() => {
+    _ = cut_log_at("Quay")
+    remove_file("trip/logbook.count")
+    expect run_command("trip history").stderr.contains("logbook.count")
+  })
+}
+
 // This is the limit that README.md gives.
 test "without a whole count, a log that's cut short opens with what's left" with scenarios {
   after_landing(() => {
