@@ -474,6 +474,55 @@ test "a copy that stopped before it reached the count doesn't pass for a whole o
   })
 }
 
+const uncounted = "haulbook: warning: logbook.count is missing or damaged, "
+  + "so entries may have been lost from the end of the log\n"
+
+const short_trip: List<Text> = [
+  "new --tolerance 10",
+  "haul {first_tow} cod=300 haddock=80",
+  "haul {second_tow} cod=200 haddock=40",
+  "slip --buyer Quay cod=420 haddock=165",
+  "{amend} {reconciling}",
+]
+
+type Entries = Int where 1 <= it <= 5
+type Length = Int where 0 <= it <= 700  // The short trip's records end before this.
+type FileState = whole | missing | cut(Length)
+
+// Returns whether the file is still as it was.
+fn leave_file(path: Str, state: FileState) -> Bool {
+  before = read_file_bytes(path)
+  match state {
+    :whole => {}
+    :missing => remove_file(path)
+    :cut(length) => write_file(path, (before else []).first_items(length))
+  }
+
+  read_file_bytes(path) == before
+}
+
+test "whatever a copy has lost, its history is whole or it says that it may not be" (
+  entries: Entries,
+  power_fails: Bool,
+  log: [FileState; 2],
+  count: FileState,
+) with scenarios {
+  on_laptop(() => {
+    for command in short_trip[..entries] { expect run_command("trip {command}").exit_code == 0 }
+    whole = ok("history")
+    if power_fails { power_loss() }
+    is_whole = [0, 1].map(at => leave_file("trip/logbook.{at}", log[at])) == [true, true]
+    has_count = leave_file("trip/logbook.count", count)
+    result = run_command("trip history")
+    if result.exit_code != 0 {
+      expect not is_whole and result.exit_code == 3 and result.stdout == ""
+    } else {
+      expect result.stderr == if has_count { "" } else { uncounted }
+      if is_whole or has_count { expect result.stdout == whole }
+    }
+  })
+}
+
 // This is the limit that README.md gives.
 test "without a whole count, a log that's cut short opens with what's left" with scenarios {
   after_landing(() => {

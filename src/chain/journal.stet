@@ -54,6 +54,9 @@ pub fn create(folder: Path, tolerance: Percent) {
   // An earlier run may have started it, so only a write that was tried can say it's not there.
   claim if fails StorageError.not_saved(_) { append failed StorageError.not_saved(_) }
 
+  // The start is counted before it's confirmed.
+  claim if succeeds { note_count called }
+
   io.make_folders(folder) catch e { fail StorageError.cannot_open("{e}") }
   _lock = lock(folder, shared: false)
   if noted_count(folder) > 0 { _ = read_records(folder, _ => true) }
@@ -101,6 +104,9 @@ pub fn record<E>(folder: Path, prepare: fn(Logbook) -> Event fails E) -> Receipt
 
   // An earlier run may have saved the entry, so only a write that was tried can say it's not there.
   claim if fails StorageError.not_saved(_) { append failed StorageError.not_saved(_) }
+
+  // Each entry is counted before it's confirmed, even as a repeat.
+  claim if succeeds { note_count called }
 
   _lock = lock(folder, shared: false)
 
@@ -180,6 +186,8 @@ fn noted_count(folder: Path) -> Int {
 // count that's too low does no such harm, so the note isn't synced, and the entry stands without
 // it.
 fn note_count(folder: Path, count: Int) {
+  claim before io.save(durable: is_durable) { is_durable }
+
   io.save("{folder}/{count_name}", "{count}\n", durable: false) catch e {
     Log.line("haulbook: the entry is saved, but the count of entries wasn't: {e}")
   }
