@@ -12,6 +12,9 @@
   that nobody can widen it once the weights are known.
 - **May a landing slip be corrected?** Otherwise a typo in it could only be met by falsifying the
   hauls. So it may, by a slip that names it and gives an author and a reason. Both stay in the history.
+- **Should a logbook without its logbook.count be refused?** It may have lost its last entries. For
+  now each command warns and goes on, so that older logbooks still open and nobody is locked out at
+  sea. A script that only looks at the exit code won't notice.
 
 ## Rules that must always hold
 1. An amendment is accepted only if it leaves every species on the landing slip within the

@@ -104,10 +104,12 @@ command takes under 0.1 s.
 
 Checksums can't tell a log that has lost its end from a write that a power cut tore. So the file
 logbook.count notes how many entries have been confirmed, and a log with fewer is reported as cut
-short. **That has a limit.** The note isn't synced, so after a power cut it may be behind or empty,
-until the next entry is confirmed. A copy may lack it too, as does a logbook that was last written
-by an earlier release. Entries that it doesn't count can be cut off unnoticed: the logbook opens
-with exit code 0, and lacks them. So compare a copy's `history` with the original's.
+short. The note is synced before `confirmed` is printed, or else the command warns that it wasn't.
+
+**That has a limit.** If the note is missing or damaged, as in a copy that was interrupted or a
+logbook from before there were notes, there's no telling whether the log is whole. Each command then
+warns on standard error and goes on, with its usual exit code, until a confirmation writes a new
+note. So if you see that warning, find the original before you enter anything.
 
 Nothing catches someone who rewrites the files or puts back an older copy of the whole folder, and
 `--by` is taken on trust.

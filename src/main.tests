@@ -524,7 +524,8 @@ test "whatever a copy has lost, its history is whole or it says that it may not 
 }
 
 // This is the limit that README.md gives.
-test "without a whole count, a log that's cut short opens with what's left" with scenarios {
+test "without a whole count, a log that's cut short warns, and opens with what's left"
+    with scenarios {
   after_landing(() => {
     _ = cut_log_at("Quay")
     if each(true, false) {
@@ -533,15 +534,35 @@ test "without a whole count, a log that's cut short opens with what's left" with
       write_file("trip/logbook.count", "")
     }
 
-    expect_refused("check", "no landing slip has been entered")
+    expect run_command("trip check") == CommandResult {
+      exit_code: 1,
+      stderr: "{uncounted}haulbook: refused: no landing slip has been entered\n",
+    }
+
+    // The log goes on to say that it has set the broken record aside. Later commands don't warn.
+    added = run_command("trip haul {third_tow}")
+    expect added.stdout == "confirmed: haul 3\n" and added.stderr.starts_with(uncounted)
     expect ok("show").contains("cod=200 haddock=40")
+  })
+}
+
+test "a start that's repeated without a count warns too, and is then counted" with scenarios {
+  on_laptop(() => {
+    start_logbook("10")
+    remove_file("trip/logbook.count")
+    expect run_command("trip new --tolerance 10").stderr == uncounted
+    expect ok("history") == "tolerance: 10%\n"
   })
 }
 
 test "an entry that's confirmed as a repeat is counted too" with scenarios {
   after_landing(() => {
     remove_file("trip/logbook.count")
-    _ = ok("slip --buyer 'Quay Fish' cod=420 haddock=165")
+    expect run_command("trip slip --buyer 'Quay Fish' cod=420 haddock=165") == CommandResult {
+      stdout: "confirmed: slip 1, which was already in the logbook\n",
+      stderr: uncounted,
+    }
+
     _ = cut_log_at("Quay")
     expect run_command("trip show").stderr.contains("has lost 1 confirmed entry")
   })

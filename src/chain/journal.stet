@@ -59,13 +59,19 @@ pub fn create(folder: Path, tolerance: Percent) {
 
   io.make_folders(folder) catch e { fail StorageError.cannot_open("{e}") }
   _lock = lock(folder, shared: false)
-  if noted_count(folder) > 0 { _ = read_records(folder, _ => true) }
+
+  // With no count, the files may be those of a start that was interrupted, which `open` finishes.
+  is_counted = noted_count(folder) is not none
+  if is_counted { _ = read_records(folder, _ => true) }
   var opened = open(folder)
   if opened.book is some(book) {
+    if not is_counted { warn_uncounted() }
     if book.tolerance != tolerance or not book.hauls.is_empty() { fail Refusal.already_started }
   } else {
     append(edit opened.log, Entry { recorded_at: Clock.now(), event: :start(tolerance) })
   }
+
+  note_count(folder, 1)
 }
 
 // Adds the entry that `prepare` makes from the logbook as it stands, and returns once it's on disk.
@@ -156,7 +162,7 @@ fn lock(folder: Path, shared: Bool) -> io.Lock {
   }
 }
 
-// Returns the number of records, or fails if the log is known to have had more.
+// Returns the number of records. Fails if the log had more, and warns if there's no way to tell.
 fn read_records(folder: Path, handle: fn([u8]) -> Bool) -> Int {
   var count = 0
   wal.read(folder, log_name, record => {
@@ -167,28 +173,38 @@ fn read_records(folder: Path, handle: fn([u8]) -> Bool) -> Int {
     fail StorageError.cannot_open(e.operator_message())
   }
 
-  noted = noted_count(folder)
-  if count < noted { fail StorageError.cut_short(noted - count) }
+  if noted_count(folder) is some(noted) {
+    if count < noted { fail StorageError.cut_short(noted - count) }
+  } else if count > 0 {
+    warn_uncounted()
+  }
+
   count
 }
 
-// A note that's missing, or that a power cut left incomplete, vouches for no records.
-fn noted_count(folder: Path) -> Int {
+fn warn_uncounted() {
+  Log.line(
+    "haulbook: warning: {count_name} is missing or damaged, so entries may have been lost from the end of the log"
+  )
+}
+
+// Returns none if the note is missing or incomplete, as it may be in a copy.
+fn noted_count(folder: Path) -> Int? {
   note = io.read("{folder}/{count_name}") catch e {
-    if e.reason is :missing { return 0 }
+    if e.reason is :missing { return none }
     fail StorageError.cannot_open("{e}")
   }
 
-  note.strip_suffix("\n")?.parse_digits(10) else 0
+  note.strip_suffix("\n")?.parse_digits(10)
 }
 
 // Only records that are already synced may be counted, or a power cut would look like damage. A
-// count that's too low does no such harm, so the note isn't synced, and the entry stands without
-// it.
+// count that's too low does no such harm, so the entry stands without it.
 fn note_count(folder: Path, count: Int) {
+  // A power cut doesn't take the count back, or empty it.
   claim before io.save(durable: is_durable) { is_durable }
 
-  io.save("{folder}/{count_name}", "{count}\n", durable: false) catch e {
+  io.save("{folder}/{count_name}", "{count}\n") catch e {
     Log.line("haulbook: the entry is saved, but the count of entries wasn't: {e}")
   }
 }
