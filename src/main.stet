@@ -25,7 +25,8 @@ data Outcome { output: Text, exit_code: u8 = 0 }
 claim never uses journal.append except [journal.create, journal.record]
 claim never uses wal.BlockingLog.append except [journal.append]
 
-// Nothing else changes a file, so nothing rewrites or removes the log.
+// Nothing else changes a file. The journal's three steps have claims of their own about what they
+// use.
 claim never uses files except [
   files.read,
   io.lock,

@@ -203,6 +203,7 @@ fn noted_count(folder: Path) -> Int? {
 fn note_count(folder: Path, count: Int) {
   // A power cut doesn't take the count back, or empty it.
   claim before io.save(durable: is_durable) { is_durable }
+  claim never uses files except [io.save]
 
   io.save("{folder}/{count_name}", "{count}\n") catch e {
     Log.line("haulbook: the entry is saved, but the count of entries wasn't: {e}")
@@ -213,6 +214,7 @@ fn note_count(folder: Path, count: Int) {
 // entry whose writer was killed before its sync.
 fn open(folder: Path) -> Opened {
   claim if succeeds { last wal.BlockingLog.repair returned true }
+  claim never uses files except [wal.open_blocking, wal.BlockingLog.repair]
 
   var found: Logbook? = none
   var log = wal.open_blocking(folder, log_name, record => replay(edit found, record)) catch e {
@@ -229,6 +231,9 @@ fn append(edit log: wal.BlockingLog, entry: Entry) {
   claim if fails StorageError.not_saved(_) {
     any wal.BlockingLog.append failed problem { problem.had_no_effect() }
   }
+
+  // A checkpoint would take the place of the earlier entries.
+  claim never uses files except [wal.BlockingLog.append]
 
   log.append(bytes.encode(entry)) catch e {
     if e.had_no_effect() { fail StorageError.not_saved(e.operator_message()) }
