@@ -57,6 +57,20 @@ fn run(folder: Path, command: Command) -> Outcome {
   claim before journal.append(_, entry) { is_asked_for(command, entry.event) }
   claim before report.confirmation(receipt) { is_asked_for(command, receipt.event) }
 
+  // `new` only succeeds if the journal has started a logbook with its tolerance.
+  claim if succeeds and command is :new(options) {
+    journal.create(tolerance: options.tolerance) returned _
+  }
+
+  // `check` answers with its verdict on the logbook that was read.
+  claim before check_logbook(checked) {
+    last journal.read returned book and identical(book, checked)
+  }
+
+  claim if succeeds and command is :check {
+    last check_logbook returned verdict and verdict.exit_code == result.exit_code
+  }
+
   output = match command {
     :new(options) => {
       journal.create(folder, options.tolerance)

@@ -126,7 +126,12 @@ pub type Refusal =
   | not_latest(haul: Int, named: Int, latest: Int)
   | outside_tolerance(List<Comparison>)
 
-pub fn Logbook.new(tolerance: Percent) -> Logbook { Logbook { tolerance } }
+pub fn Logbook.new(tolerance: Percent) -> Logbook {
+  claim result.tolerance == tolerance
+  claim result.hauls.is_empty() and result.slips.is_empty() and result.amendments.is_empty()
+
+  Logbook { tolerance }
+}
 
 pub fn Logbook.chain(self, haul: Int) -> read Chain {
   if not 1 <= haul <= @hauls.size { fail Refusal.no_such_haul(haul) }
