@@ -3,7 +3,8 @@
 ## Open questions about the spec
 - **May the hauls hold a species that isn't on the slip?** The spec only checks the species on the
   slip, so for now they may, and an amendment may even move weight to one. The reconciliation table
-  marks it "not on the slip". To hold a species to nothing, put it on the slip at 0 kg.
+  marks it "not on the slip". To hold a species to nothing, put it on the slip at 0 kg. So `check`
+  passes with any weight under a misspelled name, or of a species that a corrected slip has dropped.
 - **May an amendment change a haul's total weight?** Moving weight and renaming species can't mend
   an estimate that was simply too low. So "correct a species" is taken to cover its weight too.
 - **Which way does "whole kilograms" round?** The margin is rounded down, so it never exceeds the
@@ -12,6 +13,9 @@
   that nobody can widen it once the weights are known.
 - **May a landing slip be corrected?** Otherwise a typo in it could only be met by falsifying the
   hauls. So it may, by a slip that names it and gives an author and a reason. Both stay in the history.
+- **How is a mistyped time or position put right, or a forgotten haul added after landing?** For now
+  they can't be, and even a time in the future is accepted. A haul that's entered again with the
+  right time is a second haul, and the first counts until an amendment sets its weights to 0.
 - **Should a logbook without its logbook.count be refused?** It may have lost its last entries. For
   now each command warns and goes on, so that older logbooks still open and nobody is locked out at
   sea. A script that only looks at the exit code won't notice.
@@ -41,6 +45,7 @@
 - An amendment has to change each haul that it names, and can't take a weight below 0 at any step.
   A species that it brings to 0 kg is no longer listed in that haul.
 - An entry that's the same as an earlier one is confirmed under its first number, and not added.
+  That doesn't bring back a slip or a version that has since been replaced.
 - `new` can be repeated with the same tolerance until the logbook has a haul.
 - The time of an entry comes from the laptop's clock. It's shown in UTC, and decides nothing.
 - A log that has fewer entries than logbook.count says is refused by every command, and left as it

@@ -80,6 +80,9 @@ What's confirmed:
 - A new entry gets its receipt only after the write-ahead log has reported it synced. A repeat gets
   one only if the logbook holds an entry with every detail the same, under the number that's given.
 - The records of the entries that were accepted, replayed in order, give that very logbook again.
+- `new` succeeds only if it has started a log with your tolerance, or found one that has it.
+- An entry is reported as not saved only if the logbook lacked it, and the write-ahead log then said
+  that its write had no effect.
 
 The proofs begin once the command line has been turned into a haul, a slip or a list of changes, and
 end before anything is printed. They stop at the write-ahead log too, and cover one command at a
@@ -89,18 +92,21 @@ time. They don't say that a command never panics.
 - That the log gives back each confirmed record after a power cut, whole, once and in order. The
   tests simulate kills, power cuts and a failing disk at each file operation. It depends on a disk
   that keeps what it syncs.
+- That each command replays every record that the log gives it.
 - That an entry which the rules accept, or a repeat, does get confirmed when the disk works.
 - That a log which is damaged or cut short is reported, and a power cut isn't mistaken for that.
 - That commands which run at the same time take turns.
 - Reading the command line, and all that's printed. Random trips, with repeats, corrected slips and
   several tolerances, are compared with a plain model, as are their `show`, `check` and `history`.
+- That case, spacing and invisible characters don't make one species into two. A misspelling does,
+  and so does a look-alike letter from another alphabet.
 
 ## What's checked at run time
 Each command reads the whole log, tests its checksums and puts every entry through the rules again.
 A log that fails is reported as damaged.
 
 The time that this takes grows with hauls times amendments. With 300 of each, and 20 species, a
-command takes under 0.1 s.
+command takes under 0.1 s. With 1,000 of each, it takes over a second.
 
 Checksums can't tell a log that has lost its end from a write that a power cut tore. So the file
 logbook.count notes how many entries have been confirmed, and a log with fewer is reported as cut
