@@ -1,24 +1,10 @@
 # Notes
 
 ## Open questions about the spec
-- **May the hauls hold a species that isn't on the slip?** The spec only checks the species on the
-  slip, so for now they may, and an amendment may even move weight to one. The reconciliation table
-  marks it "not on the slip". To hold a species to nothing, put it on the slip at 0 kg. So `check`
-  passes with any weight under a misspelled name, or of a species that a corrected slip has dropped.
-- **May an amendment change a haul's total weight?** Moving weight and renaming species can't mend
-  an estimate that was simply too low. So "correct a species" is taken to cover its weight too.
-- **Which way does "whole kilograms" round?** The margin is rounded down, so it never exceeds the
-  percentage: 10% of 199 kg allows 19 kg either way. A total exactly on the margin is accepted.
-- **Who sets the tolerance?** It's given when a trip's logbook is made, and can't be changed, so
-  that nobody can widen it once the weights are known.
-- **May a landing slip be corrected?** Otherwise a typo in it could only be met by falsifying the
-  hauls. So it may, by a slip that names it and gives an author and a reason. Both stay in the history.
-- **How is a mistyped time or position put right, or a forgotten haul added after landing?** For now
-  they can't be, and even a time in the future is accepted. A haul that's entered again with the
-  right time is a second haul, and the first counts until an amendment sets its weights to 0.
-- **Should a logbook without its logbook.count be refused?** It may have lost its last entries. For
-  now each command warns and goes on, so that older logbooks still open and nobody is locked out at
-  sea. A script that only looks at the exit code won't notice.
+- **May a `--set` give a figure the weight that it already has, just to fix it against sharing?** A
+  haul that a change names "must still differ once the sharing is done". That's taken to be judged
+  only then, so it may, if the sharing changes another of that haul's species. If it doesn't, the
+  share is refused, and `--keep` is the way to fix the whole haul.
 
 ## Rules that must always hold
 1. An amendment is accepted only if it leaves every species on the landing slip within the
@@ -29,17 +15,31 @@
 5. An entry is saved whole or not at all, and entering it again after a power cut never counts it
    twice.
 6. Moving weight between hauls, or between species, never makes or loses a kilogram.
+7. A species that's shared totals exactly its landed weight. Each share is less than 1 kg from its
+   exact proportion, and sharing never changes a fixed figure.
+8. A preview saves nothing, and shows just what the same command would then save.
+9. Running a share again, after a power cut or later, never adds a second amendment.
 
 ## Other rules
 - A tolerance is from 0 to 100, with up to two decimal places. A position has up to six.
+- The tolerance is given when a trip's logbook is made, and can't be changed.
+- The margin is rounded down, so it never exceeds the percentage: 10% of 199 kg allows 19 kg either
+  way. A total exactly on the margin is accepted.
+- The hauls may hold a species that isn't on the slip, and an amendment may move weight to one.
+  `check` marks it "not on the slip", and passes. Only a share asks about it. To hold a species to
+  nothing, put it on the slip at 0 kg.
 - A species is any name without `=` or a control character. It's kept in lower case (`ß` as `ss`),
   with single spaces and no invisible characters, so `SEA  BASS` and `sea bass` are the same. It
   can't be listed twice in one haul or slip.
 - A buyer, an author or a reason needs more than spaces, control characters and invisible ones.
 - The gear has to come out after it went in. Hauls may overlap, as lines and pots do, may be entered
   in any order, and may have caught nothing.
-- A haul's times and position can't be amended. Its weights can, but only after landing.
+- A haul's times and position can't be amended, and even a time in the future is accepted. A haul
+  that's entered again with the right time is a second haul, and the first counts until an amendment
+  sets its weights to 0.
+- A haul's weights can be amended, even so that its total changes, but only after landing.
 - A slip needs at least one haul and one species. Once it's entered, a forgotten haul can't be added.
+- A slip is corrected by one that names it and gives an author and a reason. Both stay in the history.
 - A corrected slip is accepted even if the hauls no longer agree with it. Earlier amendments stand,
   and later ones are judged by the new slip.
 - An amendment has to change each haul that it names, and can't take a weight below 0 at any step.
@@ -51,5 +51,27 @@
 - A log that has fewer entries than logbook.count says is refused by every command, and left as it
   is. Removing that file accepts the loss. If it can't be written, the entry is still confirmed,
   with a warning.
+- If logbook.count is missing or damaged, each command warns and goes on, with its usual exit code.
 - The log's files can be read only by the user who made them. logbook.count holds only a number, and
   has the usual permissions.
+
+## Other rules for shares and previews
+- `amend --share SLIP` is one amendment, and SLIP has to be in force. Any changes are made first.
+  Each species on the slip that's then outside the tolerance is brought to its landed weight.
+- All the figures of a `--keep` haul are fixed, and so is each that a `--set` names, as it stands
+  after all the changes. A change may name a haul that's kept.
+- The landed weight, less the fixed figures, goes to the other hauls in proportion to what they have
+  of the species. Shares are rounded down, and the kilograms left over go one each to the largest
+  remainders, and on a tie to the lower haul number.
+- A share is refused if a species' fixed figures exceed its landed weight, if weight is left and no
+  other haul has any, or if the hauls hold more than 0 kg of a species that's neither on the slip
+  nor named by `--off-slip`. One message names all of those species.
+- Only hauls that end up different get a version, and they're listed in haul order. A share that
+  changes no haul is refused, and so is one that keeps a haul that doesn't exist.
+- A share is a repeat if an earlier one had the same author, reason, slip and fixed figures, and its
+  changes gave the same versions the same weights. The order of the options doesn't matter, nor does
+  an `--off-slip` that the first share didn't need.
+- `history` says `shared in proportion:` of each species whose weight the sharing changed, compared
+  with what the changes left. If that undid a change, the species isn't in `changed:`.
+- `--preview` lists hauls in haul order, though without `--share` the confirmation lists them as they
+  were named. It only reads, so it can't tell whether the disk would take the amendment.
