@@ -55,6 +55,7 @@ pub data AmendOptions {
   by: Legible,      // who is amending the logbook
   reason: Legible,  // why, for an inspector to read
   changes: List<ChangeOption>,
+  preview: Bool,  // show what would change, and save nothing
 } where not changes.is_empty(), "an amendment needs a --move, a --reclassify or a --set"
 
 pub type ChangeOption =

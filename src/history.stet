@@ -2,11 +2,8 @@
 //
 // Names and reasons are only printed in a table's cells, where a line break can't forge a row.
 import unicode
-import chain/draft { changed_species }
-import chain/entries { Revision }
-import chain/logbook { Chain, Logbook }
-import reconcile/weights { Weights, weight_of }
-import ./report { percent, position, time_text, weight_list }
+import chain/logbook { Logbook }
+import ./report { differences, percent, position, time_text, weight_list }
 
 // Every version of one haul, or of all of them, and then every slip.
 pub fn describe(book: Logbook, only_haul: Int?) -> Text {
@@ -52,15 +49,6 @@ fn haul_section(book: Logbook, haul: Int) -> Text {
   }
 
   unicode.format_table(rows, [])
-}
-
-fn differences(chain: Chain, revision: Revision) -> Text {
-  before =
-    chain.weights_at(revision.replaces) else panic("a revision replaces a version of its haul")
-  after = revision.weights
-  changed_species(before, after)
-    .map(species => "{species} {weight_of(before, species)} -> {weight_of(after, species)}")
-    .join(", ")
 }
 
 fn slip_section(book: Logbook, number: Int) -> Text {

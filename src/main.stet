@@ -5,7 +5,7 @@ import cli
 import io
 import system
 import chain/draft { DraftError }
-import chain/entries { Amendment, Event }
+import chain/entries { Amendment, Entry, Event }
 import chain/journal { StorageError }
 import chain/logbook { Logbook, Refusal }
 import reconcile/tolerance { all_agree, disagreements }
@@ -44,7 +44,7 @@ spec fn is_asked_for(command: Command, event: Event) -> Bool {
     :haul(options) => event == :haul(options.haul())
     :slip(options) => event == :slip(options.slip())
     :amend(options) => last amendment(book, given) returned drafted
-      and identical(drafted, event)
+      and identical(Event.amendment(drafted), event)
       and given == options
       and journal.was_opened(book)
     :check | :show | :history(_) => false
@@ -78,7 +78,9 @@ fn run(folder: Path, command: Command) -> Outcome {
     }
     :haul(options) => report.confirmation(journal.record(folder, _ => :haul(options.haul())))
     :slip(options) => report.confirmation(journal.record(folder, _ => :slip(options.slip())))
-    :amend(options) => report.confirmation(journal.record(folder, book => amendment(book, options)))
+    :amend(options) if options.preview => preview(journal.read(folder), options)
+    :amend(options) =>
+      report.confirmation(journal.record(folder, book => :amendment(amendment(book, options))))
     :check => return check_logbook(journal.read(folder))
     :show => report.hauls(journal.read(folder))
     :history(haul) => history.describe(journal.read(folder), haul)
@@ -87,16 +89,26 @@ fn run(folder: Path, command: Command) -> Outcome {
   Outcome { output }
 }
 
-fn amendment(book: Logbook, options: AmendOptions) -> Event {
+fn amendment(book: Logbook, options: AmendOptions) -> Amendment {
   claim if succeeds {
-    result is :amendment(made)
-      and made.by == options.by
-      and made.reason == options.reason
-      and identical(made.revisions, draft.revise(book, options.requested()))
+    result.by == options.by
+      and result.reason == options.reason
+      and identical(result.revisions, draft.revise(book, options.requested()))
   }
 
   revisions = draft.revise(book, options.requested())
-  :amendment(Amendment { by: options.by, reason: options.reason, revisions })
+  Amendment { by: options.by, reason: options.reason, revisions }
+}
+
+// Takes the steps that `journal.record` does, but adds the amendment only to a copy in memory.
+fn preview(book: Logbook, options: AmendOptions) -> Text {
+  drafted = amendment(book, options)
+  event = Event.amendment(drafted)
+  if book.number_of(event) is some(number) { return report.preview_of_repeat(number) }
+
+  var trial = copy book
+  _ = trial.add(Entry { recorded_at: Moment.epoch(), event })  // The time decides nothing.
+  report.preview(book, drafted)
 }
 
 fn check_logbook(book: Logbook) -> Outcome {

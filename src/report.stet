@@ -1,9 +1,9 @@
 // What the commands print.
 import unicode
-import chain/draft { DraftError }
+import chain/draft { DraftError, changed_species }
 import chain/entries { Amendment, Revision, Slip, Tow }
 import chain/journal { Receipt }
-import chain/logbook { Logbook, Refusal }
+import chain/logbook { Chain, Logbook, Refusal }
 import reconcile/tolerance { Comparison, Percent, compare }
 import reconcile/weights { Weights, species_in, total_of, weight_of }
 
@@ -21,6 +21,19 @@ pub fn confirmation(receipt: Receipt) -> Text {
 
   "confirmed: {subject}{if receipt.is_repeat { ", which was already in the logbook" } else { "" }}\n"
 }
+
+// What an amendment would change, in haul order.
+pub fn preview(book: Logbook, amendment: Amendment) -> Text {
+  var lines = "preview: nothing saved\n"
+  for index, chain in book.hauls {
+    revision = amendment.revisions.get(index + 1) else continue
+    lines.add("{succession(index + 1, revision)}: {differences(chain, revision)}\n")
+  }
+
+  lines
+}
+
+pub fn preview_of_repeat(number: Int) -> Text { "preview: already amendment {number}\n" }
 
 pub fn refusal(reason: Refusal) -> Text {
   match reason {
@@ -57,6 +70,15 @@ fn new_versions(amendment: Amendment) -> Text {
 
 fn succession(haul: Int, revision: Revision) -> Text {
   "{haul}.{revision.replaces + 1} replaces {haul}.{revision.replaces}"
+}
+
+pub fn differences(chain: Chain, revision: Revision) -> Text {
+  before =
+    chain.weights_at(revision.replaces) else panic("a revision replaces a version of its haul")
+  after = revision.weights
+  changed_species(before, after)
+    .map(species => "{species} {weight_of(before, species)} -> {weight_of(after, species)}")
+    .join(", ")
 }
 
 // The latest version of each haul.
