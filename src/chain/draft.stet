@@ -40,9 +40,9 @@ pub type DraftError =
   | unchanged(haul: Int)
 
 // The new versions so far, by their haul's number.
-type Draft = Map<Int, Revision>
+pub type Draft = Map<Int, Revision>
 
-// Makes the changes in order, each to the result of those before it.
+// Makes the changes, which have to leave each haul that they name different.
 pub fn revise(book: Logbook, requested: [Change]) -> Revisions {
   require not requested.is_empty()
 
@@ -61,6 +61,31 @@ pub fn revise(book: Logbook, requested: [Change]) -> Revisions {
     }
   }
 
+  draft = make_changes(book, requested)
+  for haul, revision in draft {
+    invariant every done, its in draft {
+      _rest.has(done) or is_changed(book, requested, done, its.replaces)
+    }
+
+    before = saved_weights(book, Version { haul, number: revision.replaces })
+    changed = changed_species(before, revision.weights)
+    if changed.is_empty() { fail DraftError.unchanged(haul) }
+    prove changed.has(changed[0])
+  }
+
+  draft
+}
+
+// Makes the changes in order, each to the result of those before it.
+pub fn make_changes(book: Logbook, requested: [Change]) -> Draft {
+  claim succeeds == every at, change in requested { is_possible(book, requested[..at], change) }
+  claim if succeeds { is_draft_of(result, book, requested) }
+  claim every only: Species? {
+    if succeeds and requested.all(change => keeps_total(change, only)) {
+      gain(result, book, only) == 0
+    }
+  }
+
   var draft = Draft()
   for at, change in requested {
     invariant is_draft_of(draft, book, requested[..at])
@@ -73,17 +98,6 @@ pub fn revise(book: Logbook, requested: [Change]) -> Revisions {
     proof possible_changes_apply(draft, book, requested[..at], change)
     apply(edit draft, book, change)
     proof one_more_change(before, draft, book, requested[..at], change)
-  }
-
-  for haul, revision in draft {
-    invariant every done, its in draft {
-      _rest.has(done) or is_changed(book, requested, done, its.replaces)
-    }
-
-    before = saved_weights(book, Version { haul, number: revision.replaces })
-    changed = changed_species(before, revision.weights)
-    if changed.is_empty() { fail DraftError.unchanged(haul) }
-    prove changed.has(changed[0])
   }
 
   draft
