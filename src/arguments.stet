@@ -3,6 +3,7 @@ import cli
 import unicode
 import chain/draft { Change, Version }
 import chain/entries { Correction, Haul, Latitude, Longitude, Slip, Tow, Words }
+import chain/share
 import reconcile/tolerance { Percent }
 import reconcile/weights { Kg, Species, Weights }
 
@@ -55,8 +56,15 @@ pub data AmendOptions {
   by: Legible,      // who is amending the logbook
   reason: Legible,  // why, for an inspector to read
   changes: List<ChangeOption>,
+  share: Int?,  // then share the landed weights among the hauls, by the slip in force
+  keep: List<Int>,  // leave a haul that was weighed aboard out of the sharing
+  off_slip: List<SpeciesName>,  // share although the hauls hold this species, and the slip doesn't
   preview: Bool,  // show what would change, and save nothing
-} where not changes.is_empty(), "an amendment needs a --move, a --reclassify or a --set"
+}
+  where share is not none or (keep.is_empty() and off_slip.is_empty()),
+    "--keep and --off-slip need --share",
+    share is not none or not changes.is_empty(),
+    "an amendment needs a --move, a --reclassify or a --set, or else --share"
 
 pub type ChangeOption =
   | move(Version, Version, Weight)            // move weight between hauls: 1.1 2.1 cod=40
@@ -74,7 +82,12 @@ pub SlipOptions is cli.Cli {
   buyer as "--buyer NAME", replaces as "--replaces SLIP", by as "--by NAME", weights as "WEIGHT"
 }
 
-pub AmendOptions is cli.Cli { by as "--by NAME" }
+pub AmendOptions is cli.Cli {
+  by as "--by NAME",
+  share as "--share SLIP",
+  keep as "--keep HAUL",
+  off_slip as "--off-slip SPECIES"
+}
 
 pub ChangeOption is cli.Cli {
   move as "--move FROM TO WEIGHT",
@@ -96,6 +109,17 @@ fn SlipOptions.correction(self) -> Correction? {
 }
 
 pub fn AmendOptions.requested(self) -> List<Change> { @changes.map(option => option.change()) }
+
+pub fn AmendOptions.share_request(self) -> share.Request? {
+  share.Request {
+    by: @by,
+    reason: @reason,
+    slip: try @share,
+    changes: @requested(),
+    kept: Set.of(@keep),
+    off_slip: Set.of(@off_slip.map(name => name.species)),
+  }
+}
 
 fn ChangeOption.change(self) -> Change {
   match self {

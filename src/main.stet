@@ -8,6 +8,8 @@ import chain/draft { DraftError }
 import chain/entries { Amendment, Entry, Event }
 import chain/journal { StorageError }
 import chain/logbook { Logbook, Refusal }
+import chain/share
+import reconcile/shares { CannotShare }
 import reconcile/tolerance { all_agree, disagreements }
 import server/wal
 import ./arguments { AmendOptions, Arguments, Command }
@@ -90,12 +92,16 @@ fn run(folder: Path, command: Command) -> Outcome {
 }
 
 fn amendment(book: Logbook, options: AmendOptions) -> Amendment {
+  claim if succeeds { result.by == options.by and result.reason == options.reason }
   claim if succeeds {
-    result.by == options.by
-      and result.reason == options.reason
-      and identical(result.revisions, draft.revise(book, options.requested()))
+    if options.share_request() is some(request) {
+      identical(result, share.amendment(book, request))
+    } else {
+      result.share is none and identical(result.revisions, draft.revise(book, options.requested()))
+    }
   }
 
+  if options.share_request() is some(request) { return share.amendment(book, request) }
   revisions = draft.revise(book, options.requested())
   Amendment { by: options.by, reason: options.reason, revisions }
 }
@@ -146,6 +152,7 @@ fn main() -> u8 {
     return match e {
       Refusal(reason) => complain(refused, "refused: {report.refusal(reason)}")
       DraftError(problem) => complain(refused, "refused: {report.draft_error(problem)}")
+      CannotShare(problem) => complain(refused, "refused: {report.cannot_share(problem)}")
       StorageError(problem) => complain(storage_failed, storage_message(problem))
     }
   }

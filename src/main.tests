@@ -425,6 +425,184 @@ test "history shows every version of a haul, who made it and why" with scenarios
   })
 }
 
+// The trip in the ticket that asked for shares. Its ling is within the tolerance.
+fn before_sharing(scene: fn()) {
+  on_laptop(() => {
+    start_logbook("10")
+    for index, weights in [
+      "cod=100 haddock=50 ling=20",
+      "cod=100 hadock=25",
+      "cod=300 haddock=70 ling=21",
+    ] {
+      day = "2027-01-0{index + 4}"
+      tow = "--gear-in {day}T06:00:00Z --gear-out {day}T09:30:00Z --lat 57.25 --lon -1.5"
+      expect ok("haul {tow} {weights}") == "confirmed: haul {index + 1}\n"
+    }
+
+    expect ok("slip --buyer 'Quay Fish' cod=403 haddock=200 ling=40") == "confirmed: slip 1\n"
+    scene()
+  })
+}
+
+const weighed = "amend --by office --reason 'Weighed on the quay'"
+const respelling = "--reclassify 2.1 hadock=25 haddock"
+const sharing = "{weighed} --share 1 {respelling} --set 1.1 cod=90"
+const all_three = "confirmed: amendment 1 (1.2 replaces 1.1, 2.2 replaces 2.1, 3.2 replaces 3.1)"
+
+test "a share is previewed, and another is made after its changes" with scenarios {
+  before_sharing(() => {
+    expect previewed("{weighed} --share 1 --keep 3 --off-slip hadock") == CommandResult {
+      stdout: """
+        preview: nothing saved
+        1.2 replaces 1.1: cod 100 -> 52, haddock 50 -> 130
+        2.2 replaces 2.1: cod 100 -> 51
+
+        """,
+    }
+
+    expect ok(sharing) == "{all_three}\n"
+    power_loss()
+    expect ok("show") == """
+      version  gear in               gear out              position     kg
+      1.2      2027-01-04T06:00:00Z  2027-01-04T09:30:00Z  57.25, -1.5  cod=90 haddock=69 ling=20
+      2.2      2027-01-05T06:00:00Z  2027-01-05T09:30:00Z  57.25, -1.5  cod=78 haddock=34
+      3.2      2027-01-06T06:00:00Z  2027-01-06T09:30:00Z  57.25, -1.5  cod=235 haddock=97 ling=21
+
+      """
+  })
+}
+
+// The preview has to be refused too, and neither may write to a file.
+fn expect_share_refused(options: Str, reason: Str) {
+  before = logbook_files()
+  for ending in ["", " --preview"] { expect_refused("{weighed} {options}{ending}", reason) }
+  expect logbook_files() == before
+}
+
+test "a share needs the slip in force, hauls that exist and their latest versions" with scenarios {
+  at_sea(() => {
+    expect_share_refused("--share 1", "no landing slip has been entered")
+    _ = ok("slip --buyer Quay cod=420 haddock=165")
+    _ = ok("{amend} {reconciling}")
+    expect_share_refused(
+      "--share 1",
+      "the hauls already agree with the slip, so no haul would change",
+    )
+
+    _ = ok("slip --buyer Quay cod=900 haddock=165 --replaces 1 --by office --reason typo")
+    for slip in [-1, 0, 1, 3] {
+      expect_share_refused("--share {slip}", "slip 2 is in force, not slip {slip}")
+    }
+
+    for haul in [0, 3] {
+      expect_share_refused("--share 2 --keep {haul}", "there's no haul {haul}")
+    }
+
+    expect_share_refused("--share 2 --set 1.1 cod=901", "haul 1 is at version 1.2, not 1.1")
+    expect_invalid("{amend} --set 1.2 cod=700 --keep 1", "need --share")
+    expect_invalid("{amend} --set 1.2 cod=700 --off-slip ling", "need --share")
+    expect_invalid("{amend} --preview", "an amendment needs a --move")
+    expect_invalid("{amend} --share 2 --keep 1.2", "--keep")
+    expect_invalid("{amend} --share 2 --share 2", "given twice")
+  })
+}
+
+test "a share that's refused names each species that's in the way" with scenarios {
+  misspelled = "hadock isn't on the slip, so reclassify it or name it in --off-slip"
+  before_sharing(() => {
+    expect_share_refused("--share 1", misspelled)
+    expect_share_refused("--share 1 --reclassify 2.1 hadock=24 haddock --off-slip cod", misspelled)
+
+    // Cod is fixed above its landed weight in both, but at 404 kg it's within the tolerance.
+    others =
+      "haddock has 80 kg left to share, and no haul that can take a share has any; {misspelled}"
+    expect_share_refused("--share 1 --keep 1 --keep 3 --set 2.1 cod=4", others)
+    expect_share_refused(
+      "--share 1 --keep 1 --keep 3 --set 2.1 cod=50",
+      "cod has 450 kg fixed, and only 403 kg was landed; {others}",
+    )
+
+    expect ok("{weighed} --share 1 --off-slip ' HADOCK' --off-slip cod") == "{all_three}\n"
+    expect ok("show").contains("cod=80 hadock=25")
+  })
+}
+
+test "a haul that a change names has to differ once the sharing is done" with scenarios {
+  before_sharing(() => {
+    // The sharing would take haul 2's cod back from 200 kg to 100.
+    expect_share_refused(
+      "--share 1 --off-slip hadock --move 3.1 2.1 cod=100 --set 1.1 cod=203",
+      "the changes leave haul 2 as it was",
+    )
+
+    // This only fixes haul 1's cod, but its haddock is shared.
+    expect ok("{weighed} --share 1 --off-slip hadock --set 1.1 cod=100") == "{all_three}\n"
+    expect ok("show").contains("cod=100 haddock=83 ling=20")
+  })
+}
+
+test "a share that's run again is a repeat, even after later amendments and slips" with scenarios {
+  command = each(sharing, "{weighed} --share 1 --off-slip hadock")
+  before_sharing(() => {
+    _ = ok(command)
+    for later in [
+      "show",
+      "{amend} --move 1.2 2.2 cod=5",
+      "slip --buyer Quay cod=900 haddock=200 ling=40 --replaces 1 --by office --reason typo",
+      "{weighed} --share 2 --off-slip hadock",
+    ] {
+      _ = ok(later)
+      power_loss()
+      before = ok("history")
+      expect previewed(command) == CommandResult { stdout: "preview: already amendment 1\n" }
+      expect ok(command) == "{all_three}, which was already in the logbook\n"
+      expect ok("history") == before
+    }
+  })
+}
+
+test "a share's options may be in any order, but one that asks for anything else isn't its repeat"
+    with scenarios {
+  command = "{weighed} --share 1 --keep 3 --keep 2 --off-slip hadock --set 1.1 cod=3"
+  before_sharing(() => {
+    _ = ok(command)
+    expect ok(
+      "{weighed} --set 1.1 cod=3 --keep 2 --keep 3 --keep 2 --off-slip eel --off-slip hadock --share 1"
+    ) == "confirmed: amendment 1 (1.2 replaces 1.1), which was already in the logbook\n"
+    for (word, other) in [
+      ("office", "Ann"),
+      ("quay", "pier"),
+      ("--keep 2", ""),
+      ("hadock", "eel"),
+      ("cod=3", "cod=2"),
+    ] {
+      expect_refused(command.replace(word, other), "haul 1 is at version 1.2, not 1.1")
+    }
+
+    expect_refused(
+      "{amend} --set 1.1 cod=3 --set 1.1 haddock=130",
+      "haul 1 is at version 1.2, not 1.1",
+    )
+  })
+}
+
+test "whatever fails, a share revises all of its hauls or none, and only once" with scenarios {
+  before_sharing(() => {
+    check_all_or_nothing("trip {weighed} --share 1 --off-slip hadock", reads: ["trip show"])
+  })
+}
+
+test "a share and another command, run at once, act as if one went first" with scenarios {
+  command = "trip {weighed} --share 1 --off-slip hadock"
+  other = each(
+    command,
+    "{command} --preview",
+    "trip {sharing}",
+    "trip slip --buyer Quay cod=900 --replaces 1 --by office --reason typo",
+  )
+  before_sharing(() => check_concurrent(command, other, reads: ["trip show"]))
+}
+
 test "a failing disk confirms nothing, and the entry can be made once it works" with scenarios {
   after_landing(() => {
     before = ok("history")

@@ -4,6 +4,7 @@ import chain/draft { DraftError, changed_species }
 import chain/entries { Amendment, Revision, Slip, Tow }
 import chain/journal { Receipt }
 import chain/logbook { Chain, Logbook, Refusal }
+import reconcile/shares { CannotShare, Obstacle }
 import reconcile/tolerance { Comparison, Percent, compare }
 import reconcile/weights { Weights, species_in, total_of, weight_of }
 
@@ -61,6 +62,23 @@ pub fn draft_error(problem: DraftError) -> Text {
     :bad_weight(haul, :too_little(species, has)) => "haul {haul} has only {has} kg of {species}"
     :bad_weight(haul, :too_much(species)) => "haul {haul} would have too much {species} to count"
     :unchanged(haul) => "the changes leave haul {haul} as it was"
+    :not_in_force(slip, in_force) => "slip {in_force} is in force, not slip {slip}"
+    :nothing_to_share => "the hauls already agree with the slip, so no haul would change"
+  }
+}
+
+pub fn cannot_share(problem: CannotShare) -> Text {
+  problem.obstacles.map(found => obstacle(found)).join("; ")
+}
+
+fn obstacle(found: Obstacle) -> Text {
+  match found {
+    :too_much_fixed(species, fixed, landed) =>
+      "{species} has {fixed} kg fixed, and only {landed} kg was landed"
+    :no_haul_has_any(species, left) =>
+      "{species} has {left} kg left to share, and no haul that can take a share has any"
+    :not_on_slip(species) =>
+      "{species} isn't on the slip, so reclassify it or name it in --off-slip"
   }
 }
 

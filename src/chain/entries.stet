@@ -2,8 +2,9 @@
 pub module
 
 import bytes { Bytes }
+import reconcile/shares { Fixed }
 import reconcile/tolerance { Percent }
-import reconcile/weights { Weights }
+import reconcile/weights { Species, Weights }
 
 pub type Degrees = Decimal(6)
 pub type Latitude = Degrees where -90 <= it <= 90, "has to be from -90 to 90"
@@ -32,8 +33,16 @@ pub data Revision { replaces: Int, weights: Weights }
 // Revisions by their haul's number. A Map can't give one haul two new versions at once.
 pub type Revisions = Map<Int, Revision> where not it.is_empty()
 
+// What an amendment that shared the landed weights was asked to do.
+pub data Share {
+  slip: Int,
+  changed: Map<Int, Revision>,  // the hauls that changes named, as they stood before the sharing
+  fixed: Fixed,
+  off_slip: Set<Species>,  // once it's saved, only those that the hauls held and the slip lacked
+}
+
 // It often takes changes to several hauls to reconcile a slip, so they're saved as one record.
-pub data Amendment { by: Words, reason: Words, revisions: Revisions }
+pub data Amendment { by: Words, reason: Words, revisions: Revisions, share: Share? = none }
 
 // A log begins with its only `start`.
 pub type Event = start(tolerance: Percent) | haul(Haul) | slip(Slip) | amendment(Amendment)

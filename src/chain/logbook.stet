@@ -77,7 +77,7 @@ pub spec fn revisions_of(amendments: [LoggedAmendment], haul: Int) -> List<Revis
   amendments.filter_map(logged => logged.amendment.revisions.get(haul))
 }
 
-pub spec fn names_latest(hauls: [Chain], revisions: Revisions) -> Bool {
+pub spec fn names_latest(hauls: [Chain], revisions: Map<Int, Revision>) -> Bool {
   every haul, revision in revisions {
     1 <= haul <= hauls.size and revision.replaces == hauls[haul - 1].revisions.size + 1
   }
@@ -288,7 +288,7 @@ fn Logbook.add_amendment(edit self, amendment: Amendment, recorded_at: Moment) -
   @amendments.size
 }
 
-fn check_names_latest(hauls: [Chain], revisions: Revisions) {
+pub fn check_names_latest(hauls: [Chain], revisions: Map<Int, Revision>) {
   claim succeeds == names_latest(hauls, revisions)
 
   for haul, revision in revisions {
@@ -299,7 +299,7 @@ fn check_names_latest(hauls: [Chain], revisions: Revisions) {
 }
 
 // What each haul would weigh if the revisions were accepted.
-fn weights_after(hauls: [Chain], revisions: Revisions) -> List<Weights> {
+pub fn weights_after(hauls: [Chain], revisions: Map<Int, Revision>) -> List<Weights> {
   claim result.size == hauls.size
   claim every haul, revision in revisions {
     if 1 <= haul <= hauls.size { identical(result[haul - 1], revision.weights) }
