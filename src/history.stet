@@ -2,8 +2,11 @@
 //
 // Names and reasons are only printed in a table's cells, where a line break can't forge a row.
 import unicode
-import chain/logbook { Logbook }
-import ./report { differences, percent, position, time_text, weight_list }
+import chain/draft { changed_species }
+import chain/entries { Revision, Share }
+import chain/logbook { Chain, Logbook }
+import reconcile/weights { Species }
+import ./report { differences, percent, position, replaced_weights, time_text, weight_list }
 
 // Every version of one haul, or of all of them, and then every slip.
 pub fn describe(book: Logbook, only_haul: Int?) -> Text {
@@ -37,6 +40,13 @@ fn haul_section(book: Logbook, haul: Int) -> Text {
     rows.push(["", "amendment {index + 1} by {amendment.by}, reconciled with slip {logged.slip}"])
     rows.push(["", "reason: {amendment.reason}"])
     rows.push(["", "changed: {differences(chain, revision)}"])
+    if amendment.share is some(share) {
+      computed = shared_species(share, haul, chain, revision)
+      if not computed.is_empty() {
+        rows.push(["", "shared in proportion: {computed.join(", ")}"])
+      }
+    }
+
     if amendment.revisions.size > 1 {
       others = amendment.revisions.filter_map((other, its) => {
         if other == haul { none } else { "{other}.{its.replaces + 1}" }
@@ -49,6 +59,12 @@ fn haul_section(book: Logbook, haul: Int) -> Text {
   }
 
   unicode.format_table(rows, [])
+}
+
+// The species whose weight the sharing changed, from what the amendment's own changes had left.
+fn shared_species(share: Share, haul: Int, chain: Chain, revision: Revision) -> List<Species> {
+  before = share.changed.get(haul)?.weights else replaced_weights(chain, revision)
+  changed_species(before, revision.weights)
 }
 
 fn slip_section(book: Logbook, number: Int) -> Text {

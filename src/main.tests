@@ -472,6 +472,42 @@ test "a share is previewed, and another is made after its changes" with scenario
   })
 }
 
+// The lines of a haul's history that say what changed, and how.
+fn changes_in_history(haul: Int) -> List<Text> {
+  plain_lines(ok("history {haul}"))
+    .filter(line => line.starts_with("changed:") or line.starts_with("shared"))
+}
+
+test "history tells a computed figure from an observed one" with scenarios {
+  before_sharing(() => {
+    _ = ok(sharing)
+    expect without_clock(ok("history 2")).contains("""
+        2.2   replaces 2.1, TIME
+              amendment 1 by office, reconciled with slip 1
+              reason: Weighed on the quay
+              changed: cod 100 -> 78, haddock 0 -> 34, hadock 25 -> 0
+              shared in proportion: cod, haddock
+              together with: 1.2, 3.2
+              kg: cod=78 haddock=34
+
+      """)
+    expect changes_in_history(1)
+      == ["changed: cod 100 -> 90, haddock 50 -> 69", "shared in proportion: haddock"]
+  })
+}
+
+test "history names just the species that the sharing changed, even if it undid a change"
+    with scenarios {
+  before_sharing(() => {
+    _ = ok(
+      "{weighed} --share 1 {respelling} --keep 1 --move 3.1 2.1 cod=100 --set 3.1 cod=203 --set 1.1 ling=19"
+    )
+    expect changes_in_history(1) == ["changed: ling 20 -> 19"]
+    expect changes_in_history(2)
+      == ["changed: haddock 0 -> 39, hadock 25 -> 0", "shared in proportion: cod, haddock"]
+  })
+}
+
 // The preview has to be refused too, and neither may write to a file.
 fn expect_share_refused(options: Str, reason: Str) {
   before = logbook_files()

@@ -90,9 +90,12 @@ fn succession(haul: Int, revision: Revision) -> Text {
   "{haul}.{revision.replaces + 1} replaces {haul}.{revision.replaces}"
 }
 
+pub fn replaced_weights(chain: Chain, revision: Revision) -> Weights {
+  chain.weights_at(revision.replaces) else panic("a revision replaces a version of its haul")
+}
+
 pub fn differences(chain: Chain, revision: Revision) -> Text {
-  before =
-    chain.weights_at(revision.replaces) else panic("a revision replaces a version of its haul")
+  before = replaced_weights(chain, revision)
   after = revision.weights
   changed_species(before, after)
     .map(species => "{species} {weight_of(before, species)} -> {weight_of(after, species)}")
