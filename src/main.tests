@@ -1,4 +1,5 @@
 // These tests run the real main on a simulated machine.
+import codec
 import random
 import time
 import server/scenarios {
@@ -619,6 +620,33 @@ test "a share's options may be in any order, but one that asks for anything else
       "{amend} --set 1.1 cod=3 --set 1.1 haddock=130",
       "haul 1 is at version 1.2, not 1.1",
     )
+  })
+}
+
+// logbook.0 as the release before shares wrote it for `short_trip`, less the zeros that pad it.
+const log_before_shares = """
+  CjIxODQyMTM0OTYgMSAKCjMwMDQ2ODc5MDEgMTUggq8uv0PB9GEZ6AMe5i3V1HpkBgoKMjgxMjk1NDYwNyA1MCCCry6/Q8Fv
+  WoInQbl8ZENjb2QZLAFHaGFkZG9jaxhQhPpBnkg6v6LOOl/jFh4A1jQiO2QGG9CQaQMeABgwMzhkBh5RQtXUemQGCgoxMzQ0
+  NDIzNDM5IDEzOSCCry6/Q8FvWoInQbl8ZENjb2QYyEdoYWRkb2NrGCiE+kGeSDq/os46/xYRHgDcYL4/ZAYbwNprAx4ATBJk
+  PGQGHupe1dR6ZAYKCjMyMzYxNjk3MTIgMjI4IIKvLr9DwSRCg3keVT6PwmRDY29kGaQBR2hhZGRvY2sYpeBEUXVheR70gNXU
+  emQGCgozOTE2MzI1NTQyIDI5MiCCry6/Q8EO1oO/mLqmSd5DQW5uSnRoZSBzY2FsZXNkAYInQeiaZENjb2QZBAFHaGFkZG9j
+  axh4AQKCJ0HommRDY29kGKpHaGFkZG9jaxgoAR6kntXUemQGCgoxOTk4MzM3MDYzID0zOTcK
+  """
+
+test "a logbook from before there were shares opens, knows its repeats and can be shared"
+    with scenarios {
+  on_laptop(() => {
+    var log = codec.from_base64(log_before_shares) else panic("it's base64")
+    log.grow_to(4096, 0)
+    write_file("trip/logbook.0", log)
+    write_file("trip/logbook.1", "\n{"-".repeat(62)}\n")
+    write_file("trip/logbook.count", "5\n")
+    expect ok("{amend} {reconciling}").ends_with("which was already in the logbook\n")
+    _ = ok("slip --buyer Quay cod=860 haddock=165 --replaces 1 --by office --reason typo")
+    expect ok("{amend} --share 2")
+      == "confirmed: amendment 2 (1.3 replaces 1.2, 2.3 replaces 2.2)\n"
+    expect changes_in_history(2)
+      == ["changed: cod 200 -> 170", "changed: cod 170 -> 340", "shared in proportion: cod"]
   })
 }
 
