@@ -7,7 +7,7 @@ import server/scenarios {
   read_file, read_file_bytes, remove_file, set_disk_fault, run_command, write_file,
 }
 import ./model
-import ./random_requests { next_request }
+import ./random_requests { next_request, next_request_with_shares }
 
 const first_tow =
   "--gear-in 2027-01-04T06:00:00Z --gear-out 2027-01-04T09:30:00Z --lat 57.25 --lon -1.5"
@@ -954,15 +954,25 @@ fn plain_lines(output: Str) -> List<Text> {
   without_clock(output).lines().map(line => line.words().list().join(" "))
 }
 
-test "a whole trip matches a model, and so do show, check and history" (seed: u64) with scenarios {
-  set_time_limit(120s)
+fn check_random_trip(seed: u64, has_shares: Bool) {
   on_laptop(() => {
     var rng = random.new(seed), earlier = List<model.Request>()
     var trip = model.Trip { tolerance: [0, 1, 250, 1000, 3333, 10_000][rng.below(6)] }
     start_logbook(trip.percent())
     for _ in 0..40 {
-      request = next_request(edit rng, trip, earlier)
+      request = if has_shares {
+        next_request_with_shares(edit rng, trip, earlier)
+      } else {
+        next_request(edit rng, trip, earlier)
+      }
+
+      is_previewed = has_shares and request is :amend(_, _) | :share(_, _, _)
+      preview = if is_previewed { some(previewed(request.command())) } else { none }
       result = run_command("trip {request.command()}")
+      if preview is some(shown) {
+        expect shown == CommandResult { ..result, stdout: trip.preview(request) }
+      }
+
       match trip.enter(request) {
         :added(entry) => {
           expect (result.exit_code, result.stdout) == (0, "confirmed: {entry}\n")
@@ -985,4 +995,14 @@ test "a whole trip matches a model, and so do show, check and history" (seed: u6
       expect plain_lines(ok("history {haul}")) == trip.history(haul)
     }
   })
+}
+
+test "a whole trip matches a model, and so do show, check and history" (seed: u64) with scenarios {
+  set_time_limit(120s)
+  check_random_trip(seed, has_shares: false)
+}
+
+test "so does a trip with shares and previews" (seed: u64) with scenarios {
+  set_time_limit(120s)
+  check_random_trip(seed, has_shares: true)
 }

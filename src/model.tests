@@ -17,14 +17,30 @@ pub type Edit =
 pub data Signature { by: Text, reason: Text }
 pub data Slip { buyer: Text, landed: Catch, corrects: (Int, Signature)? }
 
+pub data Sharing { slip: Int, kept: List<Int>, off_slip: List<Int> }
+
 // A haul is told apart by its latitude.
-pub type Request = haul(latitude: Int, Catch) | slip(Slip) | amend(Signature, List<Edit>)
+pub type Request =
+  | haul(latitude: Int, Catch)
+  | slip(Slip)
+  | amend(Signature, List<Edit>)
+  | share(Signature, List<Edit>, Sharing)
 
 pub type Answer = added(Text) | repeat(Text) | refused
 
 pub data Haul { latitude: Int, versions: List<Catch> }
-pub data Revised { name: Name, weights: Catch }
-pub data Amendment { signature: Signature, revised: List<Revised>, slip: Int }
+pub data Revised { name: Name, weights: Catch, shared: List<Text> = [] }
+
+// What makes two shares the same, besides their signatures and slips.
+pub data Asked { changed: List<Revised>, kept: Set<Int>, set: Set<(Int, Int)> }
+
+pub data Amendment {
+  signature: Signature,
+  revised: List<Revised>,
+  slip: Int,
+  asked: Asked? = none,
+  totals: List<Int> = [],  // what the hauls held before a share
+}
 
 pub data Trip {
   tolerance: Int,  // in hundredths of a percent
@@ -48,6 +64,10 @@ pub fn Request.command(self) -> Text {
       }
     :amend(signature, edits) =>
       "amend {signature.options()} {edits.map(change => change.option()).join(" ")}"
+    :share(signature, edits, sharing) =>
+      "{Request.amend(signature, edits).command()} --share {sharing.slip}"
+        + sharing.kept.map(haul => " --keep {haul}").join("")
+        + sharing.off_slip.map(fish => " --off-slip {species[fish]}").join("")
   }
 }
 
@@ -117,30 +137,137 @@ pub fn Trip.enter(edit self, request: Request) -> Answer {
       :added("slip {@slips.size}")
     }
     :amend(signature, edits) => @amend(signature, edits)
+    :share(signature, edits, sharing) => @share(signature, edits, sharing)
   }
+}
+
+// What an amendment prints with --preview, which is nothing if it's refused.
+pub fn Trip.preview(self, request: Request) -> Text {
+  var after = copy self
+  match after.enter(request) {
+    :refused => ""
+    :repeat(entry) => "preview: already {entry.cut_text(" (").0}\n"
+    :added(_) => {
+      var lines = "preview: nothing saved\n"
+      for at, haul in @hauls {
+        name = Name { haul: at + 1, version: haul.versions.size }
+        changed = changes(haul.latest(), after.hauls[at].latest()).join(", ")
+        if changed != "" {
+          lines.add("{name.next()} replaces {name.words()}: {changed}\n")
+        }
+      }
+
+      lines
+    }
+  }
+}
+
+fn successions(revised: [Revised]) -> Text {
+  revised.map(one => "{one.name.next()} replaces {one.name.words()}").join(", ")
 }
 
 fn Trip.amend(edit self, signature: Signature, edits: [Edit]) -> Answer {
   revised = @revise(edits) else return :refused
-  versions = revised.map(one => "{one.name.next()} replaces {one.name.words()}").join(", ")
+  if revised.any(one => @is_unchanged(one)) { return :refused }
   for at, earlier in @amendments {
     is_same =
       earlier.revised.sorted_by(one => one.name.haul) == revised.sorted_by(one => one.name.haul)
-    if is_same and earlier.signature == signature {
-      return :repeat("amendment {at + 1} ({versions})")
+    if is_same and earlier.signature == signature and earlier.asked is none {
+      return :repeat("amendment {at + 1} ({successions(revised)})")
     }
   }
 
+  @accept(Amendment { signature, revised, slip: @slips.size })
+}
+
+fn Trip.is_unchanged(self, one: Revised) -> Bool {
+  changes(@version(one.name) else panic("it was revised"), one.weights).is_empty()
+}
+
+fn Trip.accept(edit self, amendment: Amendment) -> Answer {
   var after = copy self
-  for one in revised {
+  for one in amendment.revised {
     if one.name.version != @hauls[one.name.haul - 1].versions.size { return :refused }
     after.hauls[one.name.haul - 1].versions.push(one.weights)
   }
 
   if not after.agrees() { return :refused }
   @hauls = after.hauls
-  @amendments.push(Amendment { signature, revised, slip: @slips.size })
-  :added("amendment {@amendments.size} ({versions})")
+  @amendments.push(amendment)
+  :added("amendment {@amendments.size} ({successions(amendment.revised)})")
+}
+
+fn Trip.share(edit self, signature: Signature, edits: [Edit], sharing: Sharing) -> Answer {
+  changed = @revise(edits) else return :refused
+  slip = @slips.get(sharing.slip - 1) else return :refused
+  asked = Asked {
+    changed: changed.sorted_by(one => one.name.haul),
+    kept: Set.of(sharing.kept),
+    set: Set.of(edits.filter_map(change => if change is :set(name, fish, _) {
+      (name.haul, fish)
+    } else {
+      none
+    })),
+  }
+
+  // The hauls mustn't hold any of these.
+  strays = [0, 1, 2].filter(fish => slip.landed[fish] is none and not sharing.off_slip.has(fish))
+  for at, earlier in @amendments {
+    if earlier.signature == signature and earlier.slip == sharing.slip and earlier.asked == asked {
+      if strays.any(fish => earlier.totals[fish] > 0) { return :refused }
+      return :repeat("amendment {at + 1} ({successions(earlier.revised)})")
+    }
+  }
+
+  if sharing.slip != @slips.size or sharing.kept.any(haul => not 1 <= haul <= @hauls.size) {
+    return :refused
+  }
+
+  var hauls = List<Revised>()
+  for at, haul in @hauls {
+    latest = Revised {
+      name: Name { haul: at + 1, version: haul.versions.size },
+      weights: haul.latest(),
+    }
+
+    hauls.push(changed.first_where(one => one.name.haul == at + 1) else latest)
+  }
+
+  totals = [0, 1, 2].map(fish => hauls.sum(one => one.weights[fish] else 0))
+  if strays.any(fish => totals[fish] > 0) { return :refused }
+  for fish in 0..3 {
+    landed = slip.landed[fish] else continue
+    if (totals[fish] - landed).abs() <= @margin(landed) { continue }
+    if not share_fish(edit hauls, fish, landed, asked) { return :refused }
+  }
+
+  revised = hauls.filter(one => not @is_unchanged(one))
+  if revised.is_empty() or changed.any(named => not revised.any(one => one.name == named.name)) {
+    return :refused
+  }
+
+  @accept(Amendment { signature, revised, slip: sharing.slip, asked, totals })
+}
+
+// Returns false if the species can't be shared.
+fn share_fish(edit hauls: List<Revised>, fish: Int, landed: Int, asked: Asked) -> Bool {
+  had = hauls.map(one => one.weights[fish] else 0)
+  var free = List<Int>(), left = landed
+  for at, kg in had {
+    if asked.kept.has(at + 1) or asked.set.has((at + 1, fish)) { left -= kg } else { free.push(at) }
+  }
+
+  whole = free.sum(at => had[at])
+  if left < 0 or whole == 0 { return false }
+  spare = left - free.sum(at => left * had[at] / whole)
+  for rank, at in free.sorted_by(at => (-(left * had[at] % whole), at)) {
+    kg = left * had[at] / whole + if rank < spare { 1 } else { 0 }
+    if kg == had[at] { continue }
+    hauls[at].weights[fish] = if kg == 0 { none } else { kg }
+    hauls[at].shared.push(species[fish])
+  }
+
+  true
 }
 
 fn Trip.version(self, name: Name) -> Catch? {
@@ -164,10 +291,6 @@ fn Trip.revise(self, edits: [Edit]) -> List<Revised>? {
       }
       :set(name, fish, kg) => _ = try @weigh(edit revised, name, fish, _ => kg)
     }
-  }
-
-  for one in revised {
-    if changes(try @version(one.name), one.weights).is_empty() { return none }
   }
 
   revised
@@ -266,6 +389,8 @@ fn Trip.haul_history(self, number: Int) -> List<Text> {
       "changed: {changes(haul.versions[version - 1], haul.versions[version]).join(", ")}",
     ]
 
+    shared = made.revised.flat_map(one => if one.name == name { one.shared } else { [] })
+    if not shared.is_empty() { lines.push("shared in proportion: {shared.join(", ")}") }
     others = made.revised.filter(one => one.name != name).map(one => one.name.next())
     if not others.is_empty() { lines.push("together with: {others.join(", ")}") }
     lines.push("kg: {shown(haul.versions[version])}")

@@ -1,7 +1,7 @@
 // Draws requests for the model test. They follow the trip so far, so that many are accepted and the
 // rest only just miss.
 import random { Rng }
-import ./model { Catch, Edit, Name, Request, Signature, Slip, Trip }
+import ./model { Catch, Edit, Name, Request, Sharing, Signature, Slip, Trip }
 
 pub fn next_request(edit rng: Rng, trip: Trip, earlier: [Request]) -> Request {
   if not earlier.is_empty() and rng.below(5) == 0 {
@@ -34,7 +34,32 @@ pub fn next_request(edit rng: Rng, trip: Trip, earlier: [Request]) -> Request {
   :amend(new_signature(edit rng), edits)
 }
 
-// The same request, but perhaps from someone else, or for another reason.
+// The same, for a trip in which half of the requests after landing are shares, or slips that call
+// for one.
+pub fn next_request_with_shares(edit rng: Rng, trip: Trip, earlier: [Request]) -> Request {
+  if trip.slips.is_empty() or rng.below(2) == 0 { return next_request(edit rng, trip, earlier) }
+  if trip.agrees() and rng.below(2) == 0 { return :slip(distant_slip(edit rng, trip)) }
+
+  var edits = List<Edit>(), kept = List<Int>()
+  while rng.below(2) == 0 { edits.push(new_edit(edit rng, trip)) }
+  while rng.below(4) == 0 { kept.push(new_name(edit rng, trip).haul) }
+  off_slip = [0, 1, 2].filter(_ => rng.below(4) > 0)
+  sharing = Sharing { slip: near(edit rng, trip.slips.size, 12), kept, off_slip }
+  :share(new_signature(edit rng), edits, sharing)
+}
+
+fn distant_slip(edit rng: Rng, trip: Trip) -> Slip {
+  var landed: Catch = [none; 3]
+  for fish in 0..3 {
+    if fish == 0 or rng.below(4) > 0 {
+      landed[fish] = (trip.total(fish) + 3) * rng.below(200) / 100
+    }
+  }
+
+  Slip { buyer: "Quay", landed, corrects: (trip.slips.size, new_signature(edit rng)) }
+}
+
+// The same request, but perhaps from someone else, for another reason or with one option changed.
 fn reworded(edit rng: Rng, request: Request) -> Request {
   match request {
     :haul(latitude, _) => :haul(latitude, new_catch(edit rng))
@@ -47,6 +72,13 @@ fn reworded(edit rng: Rng, request: Request) -> Request {
       })
     }
     :amend(_, edits) => :amend(new_signature(edit rng), edits)
+    :share(signature, edits, sharing) => match rng.below(5) {
+      0 => :share(new_signature(edit rng), edits, sharing)
+      1 => :share(signature, edits.reversed(), sharing)
+      2 => :share(signature, edits, Sharing { ..sharing, slip: sharing.slip + 1 })
+      3 => :share(signature, edits, Sharing { ..sharing, kept: [1 + rng.below(3)] })
+      else => :share(signature, edits, Sharing { ..sharing, off_slip: [rng.below(3)] })
+    }
   }
 }
 
