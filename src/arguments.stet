@@ -116,8 +116,8 @@ pub fn AmendOptions.share_request(self) -> share.Request? {
     reason: @reason,
     slip: try @share,
     changes: @requested(),
-    kept: Set.of(@keep),
-    off_slip: Set.of(@off_slip.map(name => name.species)),
+    kept: @keep,
+    off_slip: @off_slip.map(name => name.species),
   }
 }
 

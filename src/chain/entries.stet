@@ -2,7 +2,6 @@
 pub module
 
 import bytes { Bytes }
-import reconcile/shares { Fixed }
 import reconcile/tolerance { Percent }
 import reconcile/weights { Species, Weights }
 
@@ -37,8 +36,9 @@ pub type Revisions = Map<Int, Revision> where not it.is_empty()
 pub data Share {
   slip: Int,
   changed: Map<Int, Revision>,  // the hauls that changes named, as they stood before the sharing
-  fixed: Fixed,
-  off_slip: Set<Species>,  // once it's saved, only those that the hauls held and the slip lacked
+  kept: List<Int>,
+  set: List<(Int, Species)>,  // the haul and species that each --set named
+  off_slip: List<Species>,    // once it's saved, only those that the hauls held and the slip lacked
 }
 
 // It often takes changes to several hauls to reconcile a slip, so they're saved as one record.

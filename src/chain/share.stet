@@ -15,8 +15,8 @@ pub data Request {
   reason: Words,
   slip: Int,
   changes: List<Change>,
-  kept: Set<Int>,
-  off_slip: Set<Species>,
+  kept: List<Int>,
+  off_slip: List<Species>,
 }
 
 // Returns the amendment that this request has already made, or else a new one.
@@ -24,7 +24,8 @@ pub fn amendment(book: Logbook, request: Request) -> Amendment {
   asked = Share {
     slip: request.slip,
     changed: make_changes(book, request.changes),
-    fixed: Fixed { hauls: request.kept, figures: set_figures(request.changes) },
+    kept: request.kept,
+    set: request.changes.filter_map(change => figure_set_by(change)),
     off_slip: request.off_slip,
   }
 
@@ -35,14 +36,13 @@ pub fn amendment(book: Logbook, request: Request) -> Amendment {
   new_amendment(book, request.by, request.reason, asked)
 }
 
-// The haul and species that each `set` names.
-fn set_figures(changes: [Change]) -> Set<(Int, Species)> {
-  var figures = Set<(Int, Species)>()
-  for change in changes {
-    if change is :set(version, species, _) { figures.add((version.haul, species)) }
-  }
+fn figure_set_by(change: Change) -> (Int, Species)? {
+  :set(version, species, _) = change else return none
+  (version.haul, species)
+}
 
-  figures
+fn fixed_by(share: Share) -> Fixed {
+  Fixed { hauls: Set.of(share.kept), figures: Set.of(share.set) }
 }
 
 fn repeats(earlier: Amendment, by: Words, reason: Words, asked: Share) -> Bool {
@@ -51,28 +51,28 @@ fn repeats(earlier: Amendment, by: Words, reason: Words, asked: Share) -> Bool {
     and earlier.reason == reason
     and share.slip == asked.slip
     and share.changed == asked.changed
-    and share.fixed == asked.fixed
-    and asked.off_slip.has_all(share.off_slip)
+    and fixed_by(share) == fixed_by(asked)
+    and share.off_slip.all(species => asked.off_slip.has(species))
 }
 
 fn new_amendment(book: Logbook, by: Words, reason: Words, asked: Share) -> Amendment {
   in_force = book.slips.last() else fail Refusal.not_landed
   if asked.slip != book.slips.size { fail DraftError.not_in_force(asked.slip, book.slips.size) }
   check_names_latest(book.hauls, asked.changed)
-  for haul in asked.fixed.hauls {
+  for haul in asked.kept {
     if not 1 <= haul <= book.hauls.size { fail Refusal.no_such_haul(haul) }
   }
 
   landed = in_force.slip.landed
   changed = weights_after(book.hauls, asked.changed)
-  shared = share_out(changed, landed, book.tolerance, asked.fixed, asked.off_slip)
+  shared = share_out(changed, landed, book.tolerance, fixed_by(asked), Set.of(asked.off_slip))
   revisions = new_versions(book.hauls, shared)
   for haul, _ in asked.changed {
     if not revisions.has(haul) { fail DraftError.unchanged(haul) }
   }
 
   if revisions.is_empty() { fail DraftError.nothing_to_share }
-  share = Share { ..asked, off_slip: Set.of(not_on_slip(changed, landed)) }
+  share = Share { ..asked, off_slip: not_on_slip(changed, landed) }
   Amendment { by, reason, revisions, share }
 }
 
