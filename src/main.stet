@@ -7,7 +7,7 @@ import system
 import chain/draft { DraftError }
 import chain/entries { Amendment, Entry, Event }
 import chain/journal { StorageError }
-import chain/logbook { Logbook, Refusal }
+import chain/logbook { Logbook, Refusal, holds }
 import chain/share
 import reconcile/shares { CannotShare }
 import reconcile/tolerance { all_agree, disagreements }
@@ -73,6 +73,21 @@ fn run(folder: Path, command: Command) -> Outcome {
     last check_logbook returned verdict and verdict.exit_code == result.exit_code
   }
 
+  // A preview is of the logbook that was read, and takes none of the steps that change a file.
+  claim before preview(previewed, given) {
+    command is :amend(options)
+      and identical(given, options)
+      and last journal.read returned book
+      and identical(book, previewed)
+  }
+
+  claim if command is :amend(options) and options.preview {
+    io.make_folders never called
+      and journal.open never called
+      and journal.append never called
+      and journal.note_count never called
+  }
+
   output = match command {
     :new(options) => {
       journal.create(folder, options.tolerance)
@@ -108,6 +123,30 @@ fn amendment(book: Logbook, options: AmendOptions) -> Amendment {
 
 // Takes the steps that `journal.record` does, but adds the amendment only to a copy in memory.
 fn preview(book: Logbook, options: AmendOptions) -> Text {
+  claim before amendment(of, given) { identical(of, book) and identical(given, options) }
+
+  // It shows the amendment that was drafted, once the rules have accepted it into this logbook.
+  claim before report.preview(of, shown) {
+    identical(of, book)
+      and last amendment returned made
+      and identical(made, shown)
+      and Logbook.add returned _
+  }
+
+  claim before Logbook.add(of, entry) {
+    identical(of, book)
+      and last amendment returned made
+      and identical(entry.event, Event.amendment(made))
+      and every number: Int { not holds(book, entry.event, number) }
+  }
+
+  claim before report.preview_of_repeat(number) {
+    last amendment returned made and holds(book, Event.amendment(made), number)
+  }
+
+  // It's refused just when one of those steps refuses.
+  claim fails == (amendment failed _ or Logbook.add failed _)
+
   drafted = amendment(book, options)
   event = Event.amendment(drafted)
   if book.number_of(event) is some(number) { return report.preview_of_repeat(number) }

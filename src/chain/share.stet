@@ -4,11 +4,13 @@
 // differently once it's saved. The amendment therefore keeps what was asked for, to know a repeat.
 pub module
 
-import reconcile/shares { Fixed, not_on_slip, share_out }
+part share_rules
+
+import reconcile/shares { Fixed, all_are_named, column, is_shared_out, not_on_slip, share_out }
 import reconcile/weights { Species, Weights }
-import ./draft { Change, Draft, DraftError, changed_species, make_changes }
+import ./draft { Change, Draft, DraftError, changed_species, is_draft_of, make_changes }
 import ./entries { Amendment, Revision, Revisions, Share, Words }
-import ./logbook { Chain, Logbook, Refusal, check_names_latest, weights_after }
+import ./logbook { Chain, Logbook, Refusal, check_names_latest, names_latest, weights_after }
 
 pub data Request {
   by: Words,
@@ -21,19 +23,45 @@ pub data Request {
 
 // Returns the amendment that this request has already made, or else a new one.
 pub fn amendment(book: Logbook, request: Request) -> Amendment {
-  asked = Share {
+  claim if succeeds {
+    result.by == request.by
+      and result.reason == request.reason
+      and result.share is some(share)
+      and is_record_of(share, book, request)
+  }
+
+  claim if succeeds {
+    is_saved(book, result)
+      or last new_amendment(of) returned made and identical(of, book) and identical(made, result)
+  }
+
+  asked = asked_for(book, request)
+  earlier = book.amendments.first_where(
+    logged => repeats(logged.amendment, request.by, request.reason, asked)
+  )
+  if earlier is some(logged) {
+    spec share = logged.amendment.share else asked
+    proof equal_drafts(share.changed, asked.changed, book, request.changes)
+    prove every haul: Int { share.kept.has(haul) == asked.kept.has(haul) }
+    prove every figure: (Int, Species) { share.set.has(figure) == asked.set.has(figure) }
+    return logged.amendment
+  }
+
+  new_amendment(book, request.by, request.reason, asked)
+}
+
+fn asked_for(book: Logbook, request: Request) -> Share {
+  claim if succeeds {
+    is_record_of(result, book, request) and result.off_slip == request.off_slip
+  }
+
+  Share {
     slip: request.slip,
     changed: make_changes(book, request.changes),
     kept: request.kept,
     set: request.changes.filter_map(change => figure_set_by(change)),
     off_slip: request.off_slip,
   }
-
-  earlier = book.amendments.first_where(
-    logged => repeats(logged.amendment, request.by, request.reason, asked)
-  )
-  if earlier is some(logged) { return logged.amendment }
-  new_amendment(book, request.by, request.reason, asked)
 }
 
 fn figure_set_by(change: Change) -> (Int, Species)? {
@@ -56,6 +84,55 @@ fn repeats(earlier: Amendment, by: Words, reason: Words, asked: Share) -> Bool {
 }
 
 fn new_amendment(book: Logbook, by: Words, reason: Words, asked: Share) -> Amendment {
+  claim if succeeds {
+    result.by == by
+      and result.reason == reason
+      and result.share is some(share)
+      and identical(share, Share { ..asked, off_slip: share.off_slip })
+      and every species in share.off_slip { asked.off_slip.has(species) }
+  }
+
+  // It needs the slip in force, hauls that exist, and their latest versions.
+  claim if succeeds {
+    asked.slip == book.slips.size
+      and names_latest(book.hauls, asked.changed)
+      and names_latest(book.hauls, result.revisions)
+      and every haul in asked.kept { 1 <= haul <= book.hauls.size }
+  }
+
+  // The hauls end up as the changes left them, with the landed weights shared out.
+  claim if succeeds {
+    book.slips.last() is some(in_force)
+      and is_shared_out(
+        weights_after(book.hauls, asked.changed),
+        weights_after(book.hauls, result.revisions),
+        in_force.slip.landed,
+        book.tolerance,
+        fixed_by(asked),
+      )
+  }
+
+  // No species is counted twice under another name, unless the command names it.
+  claim if succeeds {
+    book.slips.last() is some(in_force)
+      and all_are_named(
+        weights_after(book.hauls, asked.changed),
+        in_force.slip.landed,
+        Set.of(asked.off_slip),
+      )
+  }
+
+  // Each haul that a change names gets a version, and each new version differs from the last.
+  claim if succeeds {
+    every haul, _ in asked.changed { result.revisions.has(haul) }
+  }
+
+  claim if succeeds {
+    every haul, revision in result.revisions {
+      differs(book.hauls[haul - 1].latest_weights(), revision.weights)
+    }
+  }
+
   in_force = book.slips.last() else fail Refusal.not_landed
   if asked.slip != book.slips.size { fail DraftError.not_in_force(asked.slip, book.slips.size) }
   check_names_latest(book.hauls, asked.changed)
@@ -71,6 +148,10 @@ fn new_amendment(book: Logbook, by: Words, reason: Words, asked: Share) -> Amend
     if not revisions.has(haul) { fail DraftError.unchanged(haul) }
   }
 
+  prove every species: Species {
+    column(weights_after(book.hauls, revisions), species) == column(shared, species)
+  }
+
   if revisions.is_empty() { fail DraftError.nothing_to_share }
   share = Share { ..asked, off_slip: not_on_slip(changed, landed) }
   Amendment { by, reason, revisions, share }
@@ -79,10 +160,27 @@ fn new_amendment(book: Logbook, by: Words, reason: Words, asked: Share) -> Amend
 // Revises each haul whose weights differ from its latest, in haul order.
 fn new_versions(hauls: [Chain], weights: [Weights]) -> Draft {
   require weights.size == hauls.size
+  claim names_latest(hauls, result)
+  claim every at in 0..hauls.size {
+    result.has(at + 1) == differs(hauls[at].latest_weights(), weights[at])
+  }
+
+  claim every haul, revision in result { identical(revision.weights, weights[haul - 1]) }
 
   var revisions = Draft()
   for at, chain in hauls {
-    if changed_species(chain.latest_weights(), weights[at]).is_empty() { continue }
+    invariant names_latest(hauls, revisions)
+    invariant every haul, revision in revisions {
+      haul <= at and identical(revision.weights, weights[haul - 1])
+    }
+
+    invariant every done in 0..at {
+      revisions.has(done + 1) == differs(hauls[done].latest_weights(), weights[done])
+    }
+
+    changed = changed_species(chain.latest_weights(), weights[at])
+    if changed.is_empty() { continue }
+    prove changed.has(changed[0])
     revisions[at + 1] = Revision { replaces: chain.latest_version(), weights: weights[at] }
   }
 
