@@ -8,8 +8,10 @@ part share_rules
 
 import reconcile/shares { Fixed, all_are_named, column, is_shared_out, not_on_slip, share_out }
 import reconcile/weights { Species, Weights }
-import ./draft { Change, Draft, DraftError, changed_species, is_draft_of, make_changes }
-import ./entries { Amendment, Revision, Revisions, Share, Words }
+import ./draft {
+  Change, Draft, DraftError, Version, changed_species, is_draft_of, make_changes, named_version,
+}
+import ./entries { Amendment, Entry, Revision, Revisions, Share, Words }
 import ./logbook { Chain, Logbook, Refusal, check_names_latest, names_latest, weights_after }
 
 pub data Request {
@@ -35,16 +37,28 @@ pub fn amendment(book: Logbook, request: Request) -> Amendment {
       or last new_amendment(of) returned made and identical(of, book) and identical(made, result)
   }
 
+  // A new one replaces each version that a change names.
+  claim if succeeds and not is_saved(book, result) and result.share is some(share) {
+    every haul, named in share.changed { result.revisions.get(haul)?.replaces == named.replaces }
+  }
+
+  claim if succeeds and is_spent(book, request) { is_saved(book, result) }
+
   asked = asked_for(book, request)
-  earlier = book.amendments.first_where(
-    logged => repeats(logged.amendment, request.by, request.reason, asked)
-  )
-  if earlier is some(logged) {
-    spec share = logged.amendment.share else asked
-    proof equal_drafts(share.changed, asked.changed, book, request.changes)
-    prove every haul: Int { share.kept.has(haul) == asked.kept.has(haul) }
-    prove every figure: (Int, Species) { share.set.has(figure) == asked.set.has(figure) }
-    return logged.amendment
+  for at, logged in book.amendments {
+    invariant every done in 0..at {
+      not is_made_without_changes(book.amendments[done].amendment, request)
+    }
+
+    if repeats(logged.amendment, request.by, request.reason, asked) {
+      proof equal_drafts(
+        (logged.amendment.share else asked).changed,
+        asked.changed,
+        book,
+        request.changes,
+      )
+      return logged.amendment
+    }
   }
 
   new_amendment(book, request.by, request.reason, asked)
@@ -74,6 +88,12 @@ fn fixed_by(share: Share) -> Fixed {
 }
 
 fn repeats(earlier: Amendment, by: Words, reason: Words, asked: Share) -> Bool {
+  claim result
+    == (earlier.by == by
+      and earlier.reason == reason
+      and earlier.share is some(made)
+      and asks_the_same(made, asked))
+
   share = earlier.share else return false
   earlier.by == by
     and earlier.reason == reason
