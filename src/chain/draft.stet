@@ -90,6 +90,7 @@ pub fn make_changes(book: Logbook, requested: [Change]) -> Draft {
 
   var draft = Draft()
   for at, change in requested {
+    // The draft holds just the changes so far, and each of them was possible.
     invariant is_draft_of(draft, book, requested[..at])
     invariant every done in 0..at { is_possible(book, requested[..done], requested[done]) }
     invariant every only: Species? {

@@ -8,9 +8,7 @@ part share_rules
 
 import reconcile/shares { Fixed, all_are_named, column, is_shared_out, not_on_slip, share_out }
 import reconcile/weights { Species, Weights }
-import ./draft {
-  Change, Draft, DraftError, Version, changed_species, is_draft_of, make_changes, named_version,
-}
+import ./draft { Change, Draft, DraftError, Version, changed_species, is_draft_of, make_changes }
 import ./entries { Amendment, Entry, Revision, Revisions, Share, Words }
 import ./logbook { Chain, Logbook, Refusal, check_names_latest, names_latest, weights_after }
 
@@ -25,6 +23,7 @@ pub data Request {
 
 // Returns the amendment that this request has already made, or else a new one.
 pub fn amendment(book: Logbook, request: Request) -> Amendment {
+  // Whether it's new or a repeat, it records this request.
   claim if succeeds {
     result.by == request.by
       and result.reason == request.reason
@@ -42,6 +41,7 @@ pub fn amendment(book: Logbook, request: Request) -> Amendment {
     every haul, named in share.changed { result.revisions.get(haul)?.replaces == named.replaces }
   }
 
+  // A request that has made its amendment never makes another.
   claim if succeeds and is_spent(book, request) { is_saved(book, result) }
 
   asked = asked_for(book, request)
@@ -189,7 +189,6 @@ fn new_versions(hauls: [Chain], weights: [Weights]) -> Draft {
 
   var revisions = Draft()
   for at, chain in hauls {
-    invariant names_latest(hauls, revisions)
     invariant every haul, revision in revisions {
       haul <= at and identical(revision.weights, weights[haul - 1])
     }

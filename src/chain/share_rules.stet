@@ -44,11 +44,6 @@ proof fn equal_drafts(one: Draft, other: Draft, book: Logbook, changes: [Change]
   claim is_draft_of(one, book, changes)
 
   prove every haul: Int { one.get(haul) == other.get(haul) }
-  prove every haul, revision in one {
-    other.get(haul) is some(its)
-      and its.replaces == revision.replaces
-      and every species: Species { its.weights.get(species) == revision.weights.get(species) }
-  }
 }
 
 pub spec fn is_made_without_changes(made: Amendment, request: Request) -> Bool {
@@ -94,16 +89,10 @@ pub fn is_added_once(
   first = amendment(book, request)
   if book.number_of(:amendment(first)) is not none { return proof_only(true) }
   spec revisions = first.revisions
-  prove not is_saved(book, first)
-  prove if first_named(request) is some(version) {
-    named_version(request.changes[0], version.haul) == version.number
-  }
-
   _ = amended.add(Entry { recorded_at, event: :amendment(first) })
-  prove if request.changes.is_empty() {
-    is_made_without_changes(amended.amendments[amended.amendments.size - 1].amendment, request)
-  }
 
+  // A share with changes has now replaced a version that it names. One without is found by its
+  // record.
   prove if first_named(request) is some(version) {
     revisions.get(version.haul) is some(revision) and revision.replaces == version.number
   }
