@@ -45,10 +45,37 @@ them, with who changed what, when and why. A slip that was mistyped is corrected
     haulbook trip-1 slip --replaces 1 --by office --reason "Typo" --buyer "Quay Fish" \
       cod=402 haddock=165
 
+## Sharing the landed weights
+`amend --share SLIP` does the sums for you, where SLIP is the number of the slip in force. Any
+changes are made first. Then each species on the slip that's outside the tolerance is brought to
+exactly its landed weight, shared among the hauls in proportion to what each has of it. Shares are
+rounded down, and the kilograms left over go to the largest remainders, the lower haul first on a tie.
+
+| Option | What it says |
+|-|-|
+| `--keep 3` | haul 3 was weighed aboard, so sharing leaves all of its figures alone |
+| `--set 1.1 cod=90` | as before, and sharing leaves that figure alone too |
+| `--off-slip ling` | the hauls do hold ling, though the slip has none |
+
+Without `--off-slip`, a species that isn't on the slip stops the share, since it may be a
+misspelling. So does one whose fixed figures exceed its landed weight, or that has weight left to
+share and no haul to take it. `history` marks the computed figures, as in
+`shared in proportion: cod, haddock`.
+
+Add `--preview` to any `amend` to look before you save. In place of the first amendment above:
+
+    haulbook trip-1 amend --by Ann --reason "Weighed on the quay" --share 1 --keep 2 --preview
+
+    preview: nothing saved
+    1.2 replaces 1.1: cod 300 -> 220, haddock 80 -> 125
+
+Logbooks from before there were shares open as they did. But once this version has saved any
+amendment in a logbook, earlier versions can't open it, so update every computer that reads it.
+
 ## After a power cut
 An entry is on disk before `confirmed` is printed. If you didn't see that word, run the same command
 again, and the entry is counted once. To back up a trip, copy its whole folder while no command is
-running. `show`, `check` and `history` don't change the files.
+running. `show`, `check`, `history` and `--preview` don't change the files.
 
 The exit code is 0 for success, 1 for a refusal or a `check` that disagrees, 2 for a mistake on the
 command line, 3 if the logbook can't be read or saved, and 4 if the output couldn't be written.
@@ -58,9 +85,10 @@ When an entry that isn't a repeat is accepted:
 - A haul is accepted exactly when there's no slip yet, and no other haul has its times and position.
 - A slip is accepted exactly when there's a haul, and it's either the first and corrects nothing, or
   corrects the slip in force. So the slips form one chain.
-- Changes make an amendment exactly when each is possible in its turn, and each haul that they name
-  ends up different. It's then accepted exactly when there's a slip, it names the latest version of
-  each haul that it revises, and every species on the slip then totals within the tolerance.
+- Without `--share`, changes make an amendment exactly when each is possible in its turn, and each
+  haul that they name ends up different.
+- Any amendment is then accepted exactly when there's a slip, it names the latest version of each
+  haul that it revises, and every species on the slip then totals within the tolerance.
 
 `check` passes exactly when the hauls agree with the slip in force.
 
@@ -69,9 +97,21 @@ What an entry does:
   One that's refused leaves the logbook as it was.
 - Each version replaces the one just before it, so a chain never forks or loops. A haul's later
   versions are exactly those that the amendments gave it.
-- The amendment that's saved has your name and reason, and revises just the versions that you named,
-  by just the weights that you gave. It keeps the trip's total of each species that it doesn't set
-  or reclassify, and without a `--set` it keeps the total of all species together.
+- The amendment that's saved has your name and reason. Without `--share`, it revises just the
+  versions that you named, by just the weights that you gave. It then keeps the trip's total of each
+  species that it doesn't set or reclassify, and without a `--set` the total of all species together.
+
+What a share does:
+- Each species on the slip that your changes leave outside the tolerance totals exactly its landed
+  weight. Its fixed figures stay, and each share is less than 1 kg from its exact proportion. Every
+  other species is just as your changes left it.
+- It's made only for the slip in force, if the hauls that it keeps exist, and if the slip or
+  `--off-slip` names every species that the hauls hold after your changes.
+- Each haul that a change names gets a new version, and every new version differs from the last.
+- Run again, whatever has been entered since, it never adds a second amendment.
+
+A preview changes no file. It drafts its amendment just as saving does, and shows it only once the
+same rules have accepted it into the logbook that was read from disk.
 
 What's confirmed:
 - The entry that's written or confirmed is the one that the command asked for. It's written only
@@ -96,17 +136,23 @@ time. They don't say that a command never panics.
 - That an entry which the rules accept, or a repeat, does get confirmed when the disk works.
 - That a log which is damaged or cut short is reported, and a power cut isn't mistaken for that.
 - That commands which run at the same time take turns.
-- Reading the command line, and all that's printed. Random trips, with repeats, corrected slips and
-  several tolerances, are compared with a plain model, as are their `show`, `check` and `history`.
+- Which hauls get a share's leftover kilograms, that a share is refused only for the reasons given,
+  and that one which is run again is confirmed as a repeat and not refused.
+- That a preview's lines, or its refusal, are those of the command that then saves it.
+- Reading the command line, and all that's printed. Random trips, with repeats, shares, previews,
+  corrected slips and several tolerances, are compared with a plain model, as are their `show`,
+  `check` and `history`.
 - That case, spacing and invisible characters don't make one species into two. A misspelling does,
   and so does a look-alike letter from another alphabet.
 
 ## What's checked at run time
 Each command reads the whole log, tests its checksums and puts every entry through the rules again.
-A log that fails is reported as damaged.
+A log that fails is reported as damaged. A share's figures are read as they were saved, and aren't
+worked out again.
 
 The time that this takes grows with hauls times amendments. With 300 of each, and 20 species, a
-command takes under 0.1 s. With 1,000 of each, it takes over a second.
+command takes under 0.1 s. With 1,000 of each, it takes over a second. Sharing 20 species
+among 3,000 hauls takes about 0.1 s.
 
 Checksums can't tell a log that has lost its end from a write that a power cut tore. So the file
 logbook.count notes how many entries have been confirmed, and a log with fewer is reported as cut

@@ -6,10 +6,10 @@ pub module
 
 part share_rules
 
-import reconcile/shares { Fixed, all_are_named, column, is_shared_out, not_on_slip, share_out }
+import reconcile/shares { Fixed, column, is_shared_out, not_on_slip, share_out }
 import reconcile/weights { Species, Weights }
 import ./draft { Change, Draft, DraftError, Version, changed_species, is_draft_of, make_changes }
-import ./entries { Amendment, Entry, Revision, Revisions, Share, Words }
+import ./entries { Amendment, Entry, Revision, Share, Words }
 import ./logbook { Chain, Logbook, Refusal, check_names_latest, names_latest, weights_after }
 
 pub data Request {
@@ -84,6 +84,9 @@ fn figure_set_by(change: Change) -> (Int, Species)? {
 }
 
 fn fixed_by(share: Share) -> Fixed {
+  claim every haul: Int { result.hauls.has(haul) == share.kept.has(haul) }
+  claim every figure: (Int, Species) { result.figures.has(figure) == share.set.has(figure) }
+
   Fixed { hauls: Set.of(share.kept), figures: Set.of(share.set) }
 }
 
@@ -134,12 +137,11 @@ fn new_amendment(book: Logbook, by: Words, reason: Words, asked: Share) -> Amend
 
   // No species is counted twice under another name, unless the command names it.
   claim if succeeds {
-    book.slips.last() is some(in_force)
-      and all_are_named(
-        weights_after(book.hauls, asked.changed),
-        in_force.slip.landed,
-        Set.of(asked.off_slip),
-      )
+    book.slips.last() is some(in_force) and result.share is some(share) and every species: Species {
+      in_force.slip.landed.has(species)
+        or share.off_slip.has(species)
+        or column(weights_after(book.hauls, asked.changed), species).sum() == 0
+    }
   }
 
   // Each haul that a change names gets a version, and each new version differs from the last.
