@@ -1,10 +1,12 @@
 # Notes
 
 ## Open questions about the spec
-- **May a `--set` give a figure the weight that it already has, just to fix it against sharing?** A
-  haul that a change names "must still differ once the sharing is done". That's taken to be judged
-  only then, so it may, if the sharing changes another of that haul's species. If it doesn't, the
-  share is refused, and `--keep` is the way to fix the whole haul.
+- **Is `--move 1 2 cod=10`, given twice by one author for one reason, one box or two?** The ticket
+  says that a number alone is the latest version, which would move the box again when the command is
+  rerun after a power cut. Rules 5 and 9 forbid that, and nothing tells a rerun from a second box. So
+  it's taken to be one: the second command is confirmed as a repeat, and adds nothing. That's so even
+  if the first gave its versions in full. For a second box, give another reason or the latest
+  versions in full.
 
 ## Rules that must always hold
 1. An amendment is accepted only if it leaves every species on the landing slip within the
@@ -19,6 +21,8 @@
    exact proportion, and sharing never changes a fixed figure.
 8. A preview saves nothing, and shows just what the same command would then save.
 9. Running a share again, after a power cut or later, never adds a second amendment.
+10. A haul that's named by its number alone gets the same new figures as if I had typed its latest
+    version, unless the command is a repeat (rules 5 and 9).
 
 ## Other rules
 - A tolerance is from 0 to 100, with up to two decimal places. A position has up to six.
@@ -55,11 +59,21 @@
 - The log's files can be read only by the user who made them. logbook.count holds only a number, and
   has the usual permissions.
 
+## Other rules for a haul's number alone
+- `--move`, `--reclassify` and `--set` take `2` for haul 2's latest version, as it is before the
+  command. The forms can be mixed. `2` with any other version of haul 2 is refused as two versions.
+- A command is a repeat if it would be one with the versions that an earlier amendment replaced in
+  place of its numbers, whatever has been entered since. It's confirmed as the first such amendment.
+- A number that no haul has is refused before any change is tried. One that's too large to read is a
+  mistake on the command line, as it is in a version.
+
 ## Other rules for shares and previews
 - `amend --share SLIP` is one amendment, and SLIP has to be in force. Any changes are made first.
   Each species on the slip that's then outside the tolerance is brought to its landed weight.
 - All the figures of a `--keep` haul are fixed, and so is each that a `--set` names, as it stands
   after all the changes. A change may name a haul that's kept.
+- A `--set` may fix a figure at the weight that it already has, if the sharing changes something
+  else in that haul. If it doesn't, the share is refused, and `--keep` is the way to fix a whole haul.
 - The landed weight, less the fixed figures, goes to the other hauls in proportion to what they have
   of the species. Shares are rounded down, and the kilograms left over go one each to the largest
   remainders, and on a tie to the lower haul number.
