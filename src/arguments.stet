@@ -1,7 +1,7 @@
 // The command line, and how the values on it are read.
 import cli
 import unicode
-import chain/draft { Change, Version }
+import chain/draft { Change }
 import chain/entries { Correction, Haul, Latitude, Longitude, Slip, Tow, Words }
 import chain/share
 import reconcile/tolerance { Percent }
@@ -67,9 +67,11 @@ pub data AmendOptions {
     "an amendment needs a --move, a --reclassify or a --set, or else --share"
 
 pub type ChangeOption =
-  | move(Version, Version, Weight)            // move weight between hauls: 1.1 2.1 cod=40
-  | reclassify(Version, Weight, SpeciesName)  // correct a species: 1.1 cod=40 haddock
-  | set(Version, Weight)                      // correct a weight: 1.1 cod=260
+  // move weight between hauls: 1.1 2.1 cod=40, or 1 2 cod=40 for their latest versions
+  | move(Name, Name, Weight)
+  // correct a species: 1.1 cod=40 haddock, or 1 cod=40 haddock
+  | reclassify(Name, Weight, SpeciesName)
+  | set(Name, Weight)  // correct a weight: 1.1 cod=260, or 1 cod=260
 
 pub Arguments is cli.Cli { folder as "FOLDER", command as "COMMAND" }
 pub NewOptions is cli.Cli { tolerance as "--tolerance PERCENT" }
@@ -108,25 +110,42 @@ fn SlipOptions.correction(self) -> Correction? {
   Correction { replaces: try @replaces, by: try @by, reason: try @reason }
 }
 
-pub fn AmendOptions.requested(self) -> List<Change> { @changes.map(option => option.change()) }
-
-pub fn AmendOptions.share_request(self) -> share.Request? {
+// `changes` are the command's own, with every version in full.
+pub fn AmendOptions.share_request(self, changes: [Change]) -> share.Request? {
   share.Request {
     by: @by,
     reason: @reason,
     slip: try @share,
-    changes: @requested(),
+    changes,
     kept: @keep,
     off_slip: @off_slip.map(name => name.species),
   }
 }
 
-fn ChangeOption.change(self) -> Change {
+pub fn ChangeOption.names(self) -> List<Name> {
   match self {
-    :move(source, target, weight) => :move(source, target, weight.species, weight.kg)
-    :reclassify(version, weight, right) =>
-      :reclassify(version, weight.species, right.species, weight.kg)
-    :set(version, weight) => :set(version, weight.species, weight.kg)
+    :move(source, target, _) => [source, target]
+    :reclassify(name, _, _) | :set(name, _) => [name]
+  }
+}
+
+// A version as it was typed, which may be its haul's number alone.
+pub data Name { haul: Int, number: Int? }
+
+pub Name is Shown {
+  fn text(self) -> Text {
+    if @number is some(number) { "{@haul}.{number}" } else { "{@haul}" }
+  }
+}
+
+pub Name is FromText {
+  misfit = "must be a haul and its version, as in 3.1, or a haul alone, as in 3"
+
+  fn read(text: Str) -> Name? {
+    (digits, after_dot) = text.cut('.')
+    haul = try digits.parse_digits(10)
+    number = after_dot else return Name { haul, number: none }
+    Name { haul, number: try number.parse_digits(10) }
   }
 }
 

@@ -14,6 +14,7 @@ import reconcile/tolerance { all_agree, disagreements }
 import server/wal
 import ./arguments { AmendOptions, Arguments, Command }
 import ./history
+import ./naming
 import ./report
 
 const refused: u8 = 1
@@ -109,15 +110,17 @@ fn run(folder: Path, command: Command) -> Outcome {
 fn amendment(book: Logbook, options: AmendOptions) -> Amendment {
   claim if succeeds { result.by == options.by and result.reason == options.reason }
   claim if succeeds {
-    if options.share_request() is some(request) {
+    changes = naming.changes_in_full(book, options)
+    if options.share_request(changes) is some(request) {
       identical(result, share.amendment(book, request))
     } else {
-      result.share is none and identical(result.revisions, draft.revise(book, options.requested()))
+      result.share is none and identical(result.revisions, draft.revise(book, changes))
     }
   }
 
-  if options.share_request() is some(request) { return share.amendment(book, request) }
-  revisions = draft.revise(book, options.requested())
+  changes = naming.changes_in_full(book, options)
+  if options.share_request(changes) is some(request) { return share.amendment(book, request) }
+  revisions = draft.revise(book, changes)
   Amendment { by: options.by, reason: options.reason, revisions }
 }
 

@@ -295,7 +295,10 @@ test "an amendment that makes no sense is turned away" with scenarios {
     expect_refused("{amend} --set 3.1 cod=1", "there's no haul 3")
     expect_refused("{amend} --move 2.1 1.1 cod=201", "haul 2 has only 200 kg of cod")
     expect_invalid(amend, "an amendment needs a --move")
-    expect_invalid("{amend} --set 1 cod=1", "as in 3.1")
+    for name in ["2.", ".1", "two", "2.1.1", "+2", "''", "9223372036854775808"] {
+      expect_invalid("{amend} --set {name} cod=1", "as in 3.1, or a haul alone, as in 3")
+    }
+
     expect_invalid("{amend} --reclassify 1.1 cod=1 hake=1", "as in haddock")
     expect_invalid("amend --by Ann --reason '' {reconciling}", "can't be blank")
   })
@@ -621,6 +624,131 @@ test "a share's options may be in any order, but one that asks for anything else
       "haul 1 is at version 1.2, not 1.1",
     )
   })
+}
+
+// The trip in the ticket that asked for a haul's number alone.
+fn before_naming(scene: fn()) {
+  on_laptop(() => {
+    start_logbook("10")
+    for index, weights in ["cod=100 haddock=50", "cod=200 haddock=20"] {
+      day = "2027-01-0{index + 4}"
+      tow = "--gear-in {day}T06:00:00Z --gear-out {day}T09:30:00Z --lat 57.25 --lon -1.5"
+      expect ok("haul {tow} {weights}") == "confirmed: haul {index + 1}\n"
+    }
+
+    expect ok("slip --buyer 'Quay Fish' cod=260 haddock=80") == "confirmed: slip 1\n"
+    expect ok(
+      "amend --by office --reason 'Sorted on the quay' --reclassify 1 cod=10 haddock --set 1 cod=80"
+    ) == "confirmed: amendment 1 (1.2 replaces 1.1)\n"
+    scene()
+  })
+}
+
+const mislabeled = "amend --by office --reason 'Two boxes were mislabeled'"
+const reweighed = "amend --by office --reason 'Haul 2 was weighed again' --share 1"
+
+test "a haul's number alone stands for its latest version, and the forms can be mixed"
+    with scenarios {
+  before_naming(() => {
+    expect ok("{mislabeled} --move 2 1 cod=15 --move 1.2 2 haddock=5")
+      == "confirmed: amendment 2 (2.2 replaces 2.1, 1.3 replaces 1.2)\n"
+    expect previewed("{reweighed} --set 2 cod=120") == CommandResult {
+      stdout: """
+        preview: nothing saved
+        1.4 replaces 1.3: cod 95 -> 140
+        2.3 replaces 2.2: cod 185 -> 120
+
+        """,
+    }
+
+    expect_refused("amend --by office --reason 'Another box' --move 1 9 cod=5", "there's no haul 9")
+  })
+}
+
+test "a number alone needs its haul, and can't go with another version of it" with scenarios {
+  before_naming(() => {
+    for command in [mislabeled, reweighed, "{mislabeled} --preview"] {
+      for (changes, reason) in [
+        ("--set 0 cod=1", "there's no haul 0"),
+        ("--reclassify 3 cod=1 haddock", "there's no haul 3"),
+        ("--move 9 9 cod=1", "there's no haul 9"),
+        ("--set 1 cod=81 --set 1.1 haddock=61", "the changes name two versions of haul 1"),
+        ("--set 1.1 cod=81 --set 1 haddock=61", "the changes name two versions of haul 1"),
+        ("--move 1 1.2 cod=1", "weight can't be moved from haul 1 to itself"),
+        ("--move 2 1.1 cod=1", "haul 1 is at version 1.2, not 1.1"),
+        ("--move 1 2 cod=81", "haul 1 has only 80 kg of cod"),
+      ] {
+        expect_refused("{command} {changes}", reason)
+      }
+    }
+  })
+}
+
+test "a command with numbers alone is a repeat when it's run again, whatever came between"
+    with scenarios {
+  command = each(
+    "{mislabeled} --move 2 1 cod=15",
+    "{mislabeled} --move 1 2 cod=80",
+    "{mislabeled} --move 1.2 2 cod=5",
+    "{mislabeled} --reclassify 1 cod=4 haddock",
+    "{mislabeled} --set 2 cod=190",
+    "{reweighed} --set 2 cod=120",
+    "{reweighed} --move 2 1 haddock=5",
+  )
+  before_naming(() => {
+    confirmed = ok(command).trim_end()
+    for later in [
+      "show",
+      "{mislabeled} --move 2 1 cod=1",
+      "slip --buyer Quay cod=900 haddock=80 --replaces 1 --by office --reason typo",
+      "{weighed} --share 2",
+    ] {
+      _ = ok(later)
+      power_loss()
+      before = ok("history")
+      expect previewed(command) == CommandResult { stdout: "preview: already amendment 2\n" }
+      expect ok(command) == "{confirmed}, which was already in the logbook\n"
+      expect ok("history") == before
+    }
+  })
+}
+
+test "a repeat may be in either form, and a second box needs other words or its versions"
+    with scenarios {
+  before_naming(() => {
+    _ = ok("{mislabeled} --move {each("1 2", "1.2 2.1")} cod=10")
+    repeat = "confirmed: amendment 2 (1.3 replaces 1.2, 2.2 replaces 2.1), which was already in the logbook\n"
+    for hauls in ["1 2", "1.2 2", "1.2 2.1"] {
+      expect ok("{mislabeled} --move {hauls} cod=10") == repeat
+    }
+
+    for index, another in [
+      "{mislabeled} --move 1.3 2.2 cod=10",
+      "{mislabeled} --move 1.4 2 cod=10",
+      "{mislabeled} --move 1 2 cod=11",
+      "{mislabeled.replace("office", "Ann")} --move 1 2 cod=10",
+      "{mislabeled.replace("Two", "More")} --move 1 2 cod=10",
+      "{mislabeled} --move 1 2 cod=10 --share 1",
+    ] {
+      expect ok(another).starts_with("confirmed: amendment {index + 3} (1.{index + 4} replaces ")
+    }
+
+    expect ok("{mislabeled} --move 1 2 cod=10") == repeat
+    expect ok("show").contains("cod=9 haddock=60")
+  })
+}
+
+test "whatever fails, a move between numbers alone is made once or not at all" with scenarios {
+  command = each(mislabeled, reweighed)
+  before_naming(() => check_all_or_nothing("trip {command} --move 1 2 cod=10", reads: [
+    "trip show",
+  ]))
+}
+
+test "commands with numbers alone, run at once, act as if one went first" with scenarios {
+  command = "trip {mislabeled} --move 1 2 cod=10"
+  other = each(command, "trip {amend} --move 1 2 cod=75", "trip {reweighed} --set 2 cod=120")
+  before_naming(() => check_concurrent(command, other, reads: ["trip show"]))
 }
 
 // logbook.0 as the release before shares wrote it for `short_trip`, less the zeros that pad it.

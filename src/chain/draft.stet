@@ -17,15 +17,6 @@ pub Version is Shown {
   fn text(self) -> Text { "{@haul}.{@number}" }
 }
 
-pub Version is FromText {
-  misfit = "must be a haul and its version, as in 3.1"
-
-  fn read(text: Str) -> Version? {
-    (haul, number) = text.cut('.')
-    Version { haul: try haul.parse_digits(10), number: try (try number).parse_digits(10) }
-  }
-}
-
 pub type Change =
   | move(source: Version, target: Version, species: Species, kg: Kg)
   | reclassify(version: Version, wrong: Species, right: Species, kg: Kg)

@@ -64,6 +64,11 @@ pub fn amendment(book: Logbook, request: Request) -> Amendment {
   new_amendment(book, request.by, request.reason, asked)
 }
 
+// Whether this request asks for what an earlier amendment did. Fails if its changes can't be made.
+pub fn is_repeat(book: Logbook, earlier: Amendment, request: Request) -> Bool {
+  repeats(earlier, request.by, request.reason, asked_for(book, request))
+}
+
 fn asked_for(book: Logbook, request: Request) -> Share {
   claim if succeeds {
     is_record_of(result, book, request) and result.off_slip == request.off_slip

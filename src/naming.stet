@@ -1,0 +1,69 @@
+// Works out which version is meant where a change names a haul by its number alone.
+//
+// That's the latest, unless the command has been carried out already. Its own amendment has then
+// moved the latest on, so it goes on meaning the versions that it replaced, and is known as a
+// repeat.
+import chain/draft { Change, Version }
+import chain/entries { Amendment, Revision }
+import chain/logbook { Logbook, Refusal }
+import chain/share
+import ./arguments { AmendOptions, ChangeOption, Name }
+
+// The command's changes, with every version in full.
+pub fn changes_in_full(book: Logbook, options: AmendOptions) -> List<Change> {
+  names = options.changes.flat_map(option => option.names())
+  for name in names {
+    if name.number is none and not 1 <= name.haul <= book.hauls.size {
+      fail Refusal.no_such_haul(name.haul)
+    }
+  }
+
+  for logged in book.amendments {
+    earlier = logged.amendment
+    if not names.all(name => replaces(earlier, name)) { continue }
+    again = options.changes.map(option => in_full(option, book, earlier.revisions))
+    if repeats(book, earlier, options, again) { return again }
+  }
+
+  options.changes.map(option => in_full(option, book, Map()))
+}
+
+// Whether an amendment replaced a version that this name could stand for.
+fn replaces(earlier: Amendment, name: Name) -> Bool {
+  revision = earlier.revisions.get(name.haul) else return false
+  (name.number else revision.replaces) == revision.replaces
+}
+
+// Whether the command, with these as its changes, asks for the earlier amendment.
+fn repeats(book: Logbook, earlier: Amendment, options: AmendOptions, changes: [Change]) -> Bool {
+  if earlier.by != options.by or earlier.reason != options.reason { return false }
+
+  // Changes that can't be made to its versions didn't make it.
+  if options.share_request(changes) is some(request) {
+    return share.is_repeat(book, earlier, request) catch _ { false }
+  }
+
+  revisions = draft.revise(book, changes) catch _ { return false }
+  earlier.share is none and earlier.revisions == revisions
+}
+
+fn in_full(option: ChangeOption, book: Logbook, earlier: Map<Int, Revision>) -> Change {
+  match option {
+    :move(source, target, weight) => :move(
+      version(source, book, earlier),
+      version(target, book, earlier),
+      weight.species,
+      weight.kg,
+    )
+    :reclassify(name, weight, right) =>
+      :reclassify(version(name, book, earlier), weight.species, right.species, weight.kg)
+    :set(name, weight) => :set(version(name, book, earlier), weight.species, weight.kg)
+  }
+}
+
+fn version(name: Name, book: Logbook, earlier: Map<Int, Revision>) -> Version {
+  number = name.number
+    else earlier.get(name.haul)?.replaces
+    else book.hauls[name.haul - 1].latest_version()
+  Version { haul: name.haul, number }
+}
