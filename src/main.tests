@@ -7,7 +7,7 @@ import server/scenarios {
   read_file, read_file_bytes, remove_file, set_disk_fault, run_command, write_file,
 }
 import ./model
-import ./random_requests { next_request, next_request_with_shares }
+import ./random_requests { next_request, next_request_with_numbers, next_request_with_shares }
 
 const first_tow =
   "--gear-in 2027-01-04T06:00:00Z --gear-out 2027-01-04T09:30:00Z --lat 57.25 --lon -1.5"
@@ -1082,19 +1082,22 @@ fn plain_lines(output: Str) -> List<Text> {
   without_clock(output).lines().map(line => line.words().list().join(" "))
 }
 
-fn check_random_trip(seed: u64, has_shares: Bool) {
+// Each kind of trip has all that the one before it does.
+type TripKind = plain | shares | numbers_alone
+
+fn check_random_trip(seed: u64, kind: TripKind) {
   on_laptop(() => {
     var rng = random.new(seed), earlier = List<model.Request>()
     var trip = model.Trip { tolerance: [0, 1, 250, 1000, 3333, 10_000][rng.below(6)] }
     start_logbook(trip.percent())
     for _ in 0..40 {
-      request = if has_shares {
-        next_request_with_shares(edit rng, trip, earlier)
-      } else {
-        next_request(edit rng, trip, earlier)
+      request = match kind {
+        :plain => next_request(edit rng, trip, earlier)
+        :shares => next_request_with_shares(edit rng, trip, earlier)
+        :numbers_alone => next_request_with_numbers(edit rng, trip, earlier)
       }
 
-      is_previewed = has_shares and request is :amend(_, _) | :share(_, _, _)
+      is_previewed = kind != :plain and request is :amend(_, _) | :share(_, _, _)
       preview = if is_previewed { some(previewed(request.command())) } else { none }
       result = run_command("trip {request.command()}")
       if preview is some(shown) {
@@ -1127,10 +1130,15 @@ fn check_random_trip(seed: u64, has_shares: Bool) {
 
 test "a whole trip matches a model, and so do show, check and history" (seed: u64) with scenarios {
   set_time_limit(120s)
-  check_random_trip(seed, has_shares: false)
+  check_random_trip(seed, :plain)
 }
 
 test "so does a trip with shares and previews" (seed: u64) with scenarios {
   set_time_limit(120s)
-  check_random_trip(seed, has_shares: true)
+  check_random_trip(seed, :shares)
+}
+
+test "so does a trip whose changes name hauls by their numbers alone" (seed: u64) with scenarios {
+  set_time_limit(120s)
+  check_random_trip(seed, :numbers_alone)
 }

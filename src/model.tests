@@ -7,7 +7,8 @@ pub const species: List<Text> = ["cod", "haddock", "ling"]
 // A weight for each of `species`, or none where it isn't listed.
 pub type Catch = [Int?; 3]
 
-pub data Name { haul: Int, version: Int }
+// If it's alone, only the haul's number is typed, and `version` means nothing.
+pub data Name { haul: Int, version: Int, is_alone: Bool = false }
 
 pub type Edit =
   | move(source: Name, target: Name, fish: Int, kg: Int)
@@ -72,7 +73,11 @@ pub fn Request.command(self) -> Text {
 }
 
 fn Signature.options(self) -> Text { "--by {@by} --reason {@reason}" }
-fn Name.words(self) -> Text { "{@haul}.{@version}" }
+
+fn Name.words(self) -> Text {
+  if @is_alone { "{@haul}" } else { "{@haul}.{@version}" }
+}
+
 fn Name.next(self) -> Text { "{@haul}.{@version + 1}" }
 
 fn Edit.option(self) -> Text {
@@ -82,6 +87,23 @@ fn Edit.option(self) -> Text {
     :reclassify(name, wrong, right, kg) =>
       "--reclassify {name.words()} {species[wrong]}={kg} {species[right]}"
     :set(name, fish, kg) => "--set {name.words()} {species[fish]}={kg}"
+  }
+}
+
+pub fn Request.renamed(self, rename: fn(Name) -> Name) -> Request {
+  match self {
+    :haul(_, _) | :slip(_) => self
+    :amend(signature, edits) => :amend(signature, edits.map(change => change.renamed(rename)))
+    :share(signature, edits, sharing) =>
+      :share(signature, edits.map(change => change.renamed(rename)), sharing)
+  }
+}
+
+fn Edit.renamed(self, rename: fn(Name) -> Name) -> Edit {
+  match self {
+    :move(source, target, fish, kg) => :move(rename(source), rename(target), fish, kg)
+    :reclassify(name, wrong, right, kg) => :reclassify(rename(name), wrong, right, kg)
+    :set(name, fish, kg) => :set(rename(name), fish, kg)
   }
 }
 
@@ -118,7 +140,28 @@ pub fn Trip.agrees(self) -> Bool {
   })
 }
 
+// A request is a repeat if it would have made an amendment, had it been typed in that one's place.
 pub fn Trip.enter(edit self, request: Request) -> Answer {
+  for at in 0..@amendments.size {
+    var trial = copy self
+    answer = trial.enter_in_full(@in_full(request, at))
+    if answer is :repeat(entry) and entry.starts_with("amendment {at + 1} ") { return answer }
+  }
+
+  @enter_in_full(@in_full(request, @amendments.size))
+}
+
+// Gives each haul that's named alone the version that was its latest after so many amendments.
+fn Trip.in_full(self, request: Request, amendments: Int) -> Request {
+  request.renamed(name => {
+    if not name.is_alone { return name }
+    revisions =
+      @amendments[..amendments].count(made => made.revised.any(one => one.name.haul == name.haul))
+    Name { haul: name.haul, version: 1 + revisions }
+  })
+}
+
+fn Trip.enter_in_full(edit self, request: Request) -> Answer {
   match request {
     :haul(latitude, weights) => {
       if @hauls.find_where(haul => haul.latitude == latitude) is some(at) {

@@ -48,6 +48,18 @@ pub fn next_request_with_shares(edit rng: Rng, trip: Trip, earlier: [Request]) -
   :share(new_signature(edit rng), edits, sharing)
 }
 
+// The same again, with most hauls named by their numbers alone. A request that's made again may
+// name them either way.
+pub fn next_request_with_numbers(edit rng: Rng, trip: Trip, earlier: [Request]) -> Request {
+  request = if not trip.amendments.is_empty() and rng.below(4) == 0 {
+    earlier[earlier.size - 1 - rng.below(trip.amendments.size)]
+  } else {
+    next_request_with_shares(edit rng, trip, earlier)
+  }
+
+  request.renamed(name => Name { ..name, is_alone: rng.below(4) > 0 })
+}
+
 fn distant_slip(edit rng: Rng, trip: Trip) -> Slip {
   var landed: Catch = [none; 3]
   for fish in 0..3 {
