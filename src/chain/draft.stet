@@ -9,7 +9,7 @@ part draft_rules
 import reconcile/changes
 import reconcile/weights { Kg, Species, Weights, species_in, weight_of }
 import ./entries { Amendment, Entry, Revision, Revisions, Words }
-import ./logbook { Logbook, Refusal }
+import ./logbook { Logbook, Refusal, keeps_hauls }
 
 pub data Version { haul: Int, number: Int }
 
@@ -46,6 +46,7 @@ pub fn revise(book: Logbook, requested: [Change]) -> Revisions {
 
   // The new versions are those that were asked for, to the kilogram.
   claim if succeeds { is_draft_of(result, book, requested) }
+  claim if succeeds { lists_as_asked(result, book, requested) }
 
   // Together, they weigh what the versions that they replace did, unless a change says otherwise.
   claim every only: Species? {
@@ -73,6 +74,7 @@ pub fn revise(book: Logbook, requested: [Change]) -> Revisions {
 pub fn make_changes(book: Logbook, requested: [Change]) -> Draft {
   claim succeeds == every at, change in requested { is_possible(book, requested[..at], change) }
   claim if succeeds { is_draft_of(result, book, requested) }
+  claim if succeeds { lists_as_asked(result, book, requested) }
   claim every only: Species? {
     if succeeds and requested.all(change => keeps_total(change, only)) {
       gain(result, book, only) == 0
@@ -83,6 +85,7 @@ pub fn make_changes(book: Logbook, requested: [Change]) -> Draft {
   for at, change in requested {
     // The draft holds just the changes so far, and each of them was possible.
     invariant is_draft_of(draft, book, requested[..at])
+    invariant lists_as_asked(draft, book, requested[..at])
     invariant every done in 0..at { is_possible(book, requested[..done], requested[done]) }
     invariant every only: Species? {
       if requested[..at].all(change => keeps_total(change, only)) { gain(draft, book, only) == 0 }
@@ -92,6 +95,7 @@ pub fn make_changes(book: Logbook, requested: [Change]) -> Draft {
     proof possible_changes_apply(draft, book, requested[..at], change)
     apply(edit draft, book, change)
     proof one_more_change(before, draft, book, requested[..at], change)
+    proof one_more_listing(before, draft, book, requested[..at], change)
   }
 
   draft
@@ -117,6 +121,10 @@ fn apply(edit draft: Draft, book: Logbook, change: Change) {
 
   claim if succeeds {
     every haul: Int { is_applied(old draft, draft, book, change, haul) }
+  }
+
+  claim if succeeds {
+    every haul: Int { is_relisted(old draft, draft, book, change, haul) }
   }
 
   match change {

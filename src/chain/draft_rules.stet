@@ -184,6 +184,94 @@ proof fn unnamed_haul_is_left_alone(requested: [Change], haul: Int, species: Spe
   }
 }
 
+// Whether a change gives a weight for this species in this haul.
+pub spec fn names_figure(change: Change, haul: Int, species: Species) -> Bool {
+  named_version(change, haul) is not none and match change {
+    :move(_, _, named, _) | :set(_, named, _) => named == species
+    :reclassify(_, wrong, right, _) => wrong == species or right == species
+  }
+}
+
+// Whether a saved version lists a species at 0 kg, as an entry made at sea may.
+pub spec fn lists_zero(book: Logbook, haul: Int, number: Int, species: Species) -> Bool {
+  if not has_version(book, haul, number) { return false }
+  chain = book.hauls[haul - 1]
+  weights = if number == 1 { chain.at_sea.weights } else { chain.revisions[number - 2].weights }
+  weights.get(species) == 0
+}
+
+// Whether the draft lists a species at 0 kg just where the old version did and no change names it.
+pub spec fn lists_as_asked(draft: Draft, book: Logbook, requested: [Change]) -> Bool {
+  every haul: Int {
+    if draft.get(haul) is some(revision) {
+      every species: Species {
+        (revision.weights.get(species) == 0)
+          == (lists_zero(book, haul, revision.replaces, species)
+            and every change in requested { not names_figure(change, haul, species) })
+      }
+    }
+  }
+}
+
+// What a change does to the species that one haul lists at 0 kg.
+spec fn is_relisted(before: Draft, after: Draft, book: Logbook, change: Change, haul: Int) -> Bool {
+  revision = after.get(haul) else return true
+  every species: Species {
+    (revision.weights.get(species) == 0)
+      == (not names_figure(change, haul, species)
+        and if before.get(haul) is some(earlier) {
+          earlier.weights.get(species) == 0
+        } else {
+          lists_zero(book, haul, revision.replaces, species)
+        })
+  }
+}
+
+proof fn one_more_listing(
+  before: Draft,
+  after: Draft,
+  book: Logbook,
+  done: [Change],
+  change: Change,
+) {
+  require is_draft_of(before, book, done) and lists_as_asked(before, book, done)
+  require every haul: Int { is_applied(before, after, book, change, haul) }
+  require every haul: Int { is_relisted(before, after, book, change, haul) }
+  claim lists_as_asked(after, book, done + [change])
+}
+
+// Whether the changes can be made, and give just this draft.
+pub spec fn is_made_by(draft: Draft, book: Logbook, requested: [Change]) -> Bool {
+  (every at, change in requested { is_possible(book, requested[..at], change) })
+    and is_draft_of(draft, book, requested)
+    and lists_as_asked(draft, book, requested)
+}
+
+// The same changes give the same draft.
+pub proof fn only_one_draft(one: Draft, other: Draft, book: Logbook, requested: [Change]) {
+  require is_made_by(one, book, requested)
+  claim is_made_by(other, book, requested) == (other == one)
+
+  if is_made_by(other, book, requested) {
+    prove every haul: Int { other.get(haul)?.replaces == one.get(haul)?.replaces }
+    prove every haul, revision in other {
+      every species: Species {
+        revision.weights.get(species) == one.get(haul)?.weights.get(species)
+      }
+    }
+
+    prove every haul, revision in other { one.get(haul) == revision }
+    prove every haul: Int { other.get(haul) == one.get(haul) }
+  }
+}
+
+// They do so whatever is entered later.
+pub proof fn draft_lasts(draft: Draft, book: Logbook, later: Logbook, requested: [Change]) {
+  require keeps_hauls(book.hauls, later.hauls) and is_made_by(draft, book, requested)
+  claim is_made_by(draft, later, requested)
+  claim changes_each_haul(later, requested) == changes_each_haul(book, requested)
+}
+
 // Whether a change is one that has to keep the trip's total of a species, or with none, of all.
 pub spec fn keeps_total(change: Change, only: Species?) -> Bool {
   match change {
