@@ -4,10 +4,10 @@
 import cli
 import io
 import system
-import chain/draft { DraftError }
+import chain/draft { Change, DraftError }
 import chain/entries { Amendment, Entry, Event }
 import chain/journal { StorageError }
-import chain/logbook { Logbook, Refusal, holds }
+import chain/logbook { Logbook, Refusal, holds, keeps_hauls }
 import chain/share
 import reconcile/shares { CannotShare }
 import reconcile/tolerance { all_agree, disagreements }
@@ -118,10 +118,64 @@ fn amendment(book: Logbook, options: AmendOptions) -> Amendment {
     }
   }
 
+  // A new amendment has the figures that the latest versions give, and a rerun is never new.
+  claim if succeeds and every number: Int { not holds(book, Event.amendment(result), number) } {
+    changes = naming.changes_in_full(book, options)
+    naming.are_in_full(changes, options, book, none)
+      and naming.is_rerun(result, book, options, changes)
+  }
+
+  claim every changes: List<Change> {
+    if succeeds and any logged in book.amendments {
+      naming.is_rerun(logged.amendment, book, options, changes)
+    } {
+      any logged in book.amendments { logged.amendment == result }
+    }
+  }
+
   changes = naming.changes_in_full(book, options)
   if options.share_request(changes) is some(request) { return share.amendment(book, request) }
   revisions = draft.revise(book, changes)
+  prove every logged in book.amendments {
+    if naming.is_rerun(logged.amendment, book, options, changes) {
+      logged.amendment.revisions == revisions
+    }
+  } by {
+    draft.only_one_draft(revisions, logged.amendment.revisions, book, changes)
+  }
+
   Amendment { by: options.by, reason: options.reason, revisions }
+}
+
+// Adds an amendment as the amend command does, then any other entries, and drafts it again. Nothing
+// calls this: it's here for its claim.
+pub fn is_amended_once(
+  book: Logbook,
+  options: AmendOptions,
+  recorded_at: Moment,
+  later: [Entry],
+) -> ProofOnly<Bool> {
+  // However it names its hauls, the second draft is an amendment that's already there.
+  claim if succeeds { result }
+
+  changes = naming.changes_in_full(book, options)
+  first = amendment(book, options)
+  if book.number_of(:amendment(first)) is not none { return proof_only(true) }
+  var amended = copy book
+  spec added = first
+  number = amended.add(Entry { recorded_at, event: :amendment(first) })
+  for entry in later {
+    invariant keeps_hauls(book.hauls, amended.hauls)
+    invariant 1 <= number <= amended.amendments.size
+      and identical(amended.amendments[number - 1].amendment, added)
+
+    _ = amended.add(entry) catch _ { continue }
+  }
+
+  proof draft.draft_lasts(added.share?.changed else added.revisions, book, amended, changes)
+  prove naming.is_rerun(amended.amendments[number - 1].amendment, amended, options, changes)
+  again = amendment(amended, options)
+  proof_only(amended.number_of(:amendment(again)) is not none)
 }
 
 // Takes the steps that `journal.record` does, but adds the amendment only to a copy in memory.

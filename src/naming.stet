@@ -3,7 +3,9 @@
 // That's the latest, unless the command has been carried out already. Its own amendment has then
 // moved the latest on, so it goes on meaning the versions that it replaced, and is known as a
 // repeat.
-import chain/draft { Change, Version }
+part naming_rules
+
+import chain/draft { Change, Version, changes_each_haul, is_made_by }
 import chain/entries { Amendment, Revision }
 import chain/logbook { Logbook, Refusal }
 import chain/share
@@ -11,21 +13,51 @@ import ./arguments { AmendOptions, ChangeOption, Name }
 
 // The command's changes, with every version in full.
 pub fn changes_in_full(book: Logbook, options: AmendOptions) -> List<Change> {
+  // It's refused just when a number alone is no haul's.
+  claim fails == any option in options.changes { names_missing_haul(option, book) }
+
+  // A version in full stays as it was typed. A number alone is the latest, except in a rerun.
+  claim if succeeds {
+    are_in_full(result, options, book, none)
+      or any logged in book.amendments { is_rerun(logged.amendment, book, options, result) }
+  }
+
+  // No rerun is missed.
+  claim every changes: List<Change> {
+    if succeeds
+        and any logged in book.amendments { is_rerun(logged.amendment, book, options, changes) } {
+      any logged in book.amendments { is_rerun(logged.amendment, book, options, result) }
+    }
+  }
+
   names = options.changes.flat_map(option => option.names())
+  prove every option in options.changes {
+    every name in option.names() { names.has(name) }
+  }
+
   for name in names {
     if name.number is none and not 1 <= name.haul <= book.hauls.size {
       fail Refusal.no_such_haul(name.haul)
     }
   }
 
-  for logged in book.amendments {
+  for at, logged in book.amendments {
+    invariant every done in 0..at {
+      every changes: List<Change> {
+        not is_rerun(book.amendments[done].amendment, book, options, changes)
+      }
+    }
+
     earlier = logged.amendment
     if not names.all(name => replaces(earlier, name)) { continue }
     again = options.changes.map(option => in_full(option, book, earlier.revisions))
+    prove are_in_full(again, options, book, earlier)
     if repeats(book, earlier, options, again) { return again }
   }
 
-  options.changes.map(option => in_full(option, book, Map()))
+  latest = options.changes.map(option => in_full(option, book, Map()))
+  prove are_in_full(latest, options, book, none)
+  latest
 }
 
 // Whether an amendment replaced a version that this name could stand for.
@@ -36,6 +68,8 @@ fn replaces(earlier: Amendment, name: Name) -> Bool {
 
 // Whether the command, with these as its changes, asks for the earlier amendment.
 fn repeats(book: Logbook, earlier: Amendment, options: AmendOptions, changes: [Change]) -> Bool {
+  claim result == asks_for(earlier, book, options, changes)
+
   if earlier.by != options.by or earlier.reason != options.reason { return false }
 
   // Changes that can't be made to its versions didn't make it.
@@ -44,10 +78,19 @@ fn repeats(book: Logbook, earlier: Amendment, options: AmendOptions, changes: [C
   }
 
   revisions = draft.revise(book, changes) catch _ { return false }
+  proof draft.only_one_draft(revisions, earlier.revisions, book, changes)
   earlier.share is none and earlier.revisions == revisions
 }
 
 fn in_full(option: ChangeOption, book: Logbook, earlier: Map<Int, Revision>) -> Change {
+  claim if earlier.is_empty() { is_in_full(result, option, book, none) }
+  claim every made: Amendment {
+    if identical(made.revisions, earlier)
+        and every name in option.names() { replaces(made, name) } {
+      is_in_full(result, option, book, made)
+    }
+  }
+
   match option {
     :move(source, target, weight) => :move(
       version(source, book, earlier),

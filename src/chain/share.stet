@@ -8,7 +8,9 @@ part share_rules
 
 import reconcile/shares { Fixed, column, is_shared_out, not_on_slip, share_out }
 import reconcile/weights { Species, Weights }
-import ./draft { Change, Draft, DraftError, Version, changed_species, is_draft_of, make_changes }
+import ./draft {
+  Change, Draft, DraftError, Version, changed_species, is_draft_of, is_made_by, make_changes,
+}
 import ./entries { Amendment, Entry, Revision, Share, Words }
 import ./logbook { Chain, Logbook, Refusal, check_names_latest, names_latest, weights_after }
 
@@ -43,6 +45,12 @@ pub fn amendment(book: Logbook, request: Request) -> Amendment {
 
   // A request that has made its amendment never makes another.
   claim if succeeds and is_spent(book, request) { is_saved(book, result) }
+  claim if succeeds
+      and any logged in book.amendments { is_made_for(logged.amendment, book, request) } {
+    is_saved(book, result)
+  }
+
+  claim if succeeds and not is_saved(book, result) { is_made_for(result, book, request) }
 
   asked = asked_for(book, request)
   for at, logged in book.amendments {
@@ -50,6 +58,16 @@ pub fn amendment(book: Logbook, request: Request) -> Amendment {
       not is_made_without_changes(book.amendments[done].amendment, request)
     }
 
+    invariant every done in 0..at {
+      not is_made_for(book.amendments[done].amendment, book, request)
+    }
+
+    proof draft.only_one_draft(
+      asked.changed,
+      (logged.amendment.share else asked).changed,
+      book,
+      request.changes,
+    )
     if repeats(logged.amendment, request.by, request.reason, asked) {
       proof equal_drafts(
         (logged.amendment.share else asked).changed,
@@ -66,13 +84,24 @@ pub fn amendment(book: Logbook, request: Request) -> Amendment {
 
 // Whether this request asks for what an earlier amendment did. Fails if its changes can't be made.
 pub fn is_repeat(book: Logbook, earlier: Amendment, request: Request) -> Bool {
-  repeats(earlier, request.by, request.reason, asked_for(book, request))
+  claim (succeeds and result) == is_made_for(earlier, book, request)
+
+  asked = asked_for(book, request)
+  proof draft.only_one_draft(
+    asked.changed,
+    (earlier.share else asked).changed,
+    book,
+    request.changes,
+  )
+  repeats(earlier, request.by, request.reason, asked)
 }
 
 fn asked_for(book: Logbook, request: Request) -> Share {
   claim if succeeds {
     is_record_of(result, book, request) and result.off_slip == request.off_slip
   }
+
+  claim if succeeds { is_made_by(result.changed, book, request.changes) }
 
   Share {
     slip: request.slip,

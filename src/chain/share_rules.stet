@@ -23,6 +23,15 @@ pub spec fn has_options_of(share: Share, request: Request) -> Bool {
     }
 }
 
+// Whether an amendment is the share that this request asks for.
+pub spec fn is_made_for(made: Amendment, book: Logbook, request: Request) -> Bool {
+  made.by == request.by
+    and made.reason == request.reason
+    and made.share is some(share)
+    and is_made_by(share.changed, book, request.changes)
+    and has_options_of(share, request)
+}
+
 spec fn asks_the_same(made: Share, asked: Share) -> Bool {
   made.slip == asked.slip
     and made.changed == asked.changed
