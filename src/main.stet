@@ -165,6 +165,7 @@ pub fn is_amended_once(
   spec added = first
   number = amended.add(Entry { recorded_at, event: :amendment(first) })
   for entry in later {
+    // The amendment stays, and so do the versions that it was drafted from.
     invariant keeps_hauls(book.hauls, amended.hauls)
     invariant 1 <= number <= amended.amendments.size
       and identical(amended.amendments[number - 1].amendment, added)

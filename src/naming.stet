@@ -31,10 +31,6 @@ pub fn changes_in_full(book: Logbook, options: AmendOptions) -> List<Change> {
   }
 
   names = options.changes.flat_map(option => option.names())
-  prove every option in options.changes {
-    every name in option.names() { names.has(name) }
-  }
-
   for name in names {
     if name.number is none and not 1 <= name.haul <= book.hauls.size {
       fail Refusal.no_such_haul(name.haul)
@@ -55,9 +51,7 @@ pub fn changes_in_full(book: Logbook, options: AmendOptions) -> List<Change> {
     if repeats(book, earlier, options, again) { return again }
   }
 
-  latest = options.changes.map(option => in_full(option, book, Map()))
-  prove are_in_full(latest, options, book, none)
-  latest
+  options.changes.map(option => in_full(option, book, Map()))
 }
 
 // Whether an amendment replaced a version that this name could stand for.

@@ -95,7 +95,6 @@ pub fn make_changes(book: Logbook, requested: [Change]) -> Draft {
     proof possible_changes_apply(draft, book, requested[..at], change)
     apply(edit draft, book, change)
     proof one_more_change(before, draft, book, requested[..at], change)
-    proof one_more_listing(before, draft, book, requested[..at], change)
   }
 
   draft

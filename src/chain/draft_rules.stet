@@ -227,19 +227,6 @@ spec fn is_relisted(before: Draft, after: Draft, book: Logbook, change: Change, 
   }
 }
 
-proof fn one_more_listing(
-  before: Draft,
-  after: Draft,
-  book: Logbook,
-  done: [Change],
-  change: Change,
-) {
-  require is_draft_of(before, book, done) and lists_as_asked(before, book, done)
-  require every haul: Int { is_applied(before, after, book, change, haul) }
-  require every haul: Int { is_relisted(before, after, book, change, haul) }
-  claim lists_as_asked(after, book, done + [change])
-}
-
 // Whether the changes can be made, and give just this draft.
 pub spec fn is_made_by(draft: Draft, book: Logbook, requested: [Change]) -> Bool {
   (every at, change in requested { is_possible(book, requested[..at], change) })
@@ -254,13 +241,6 @@ pub proof fn only_one_draft(one: Draft, other: Draft, book: Logbook, requested: 
 
   if is_made_by(other, book, requested) {
     prove every haul: Int { other.get(haul)?.replaces == one.get(haul)?.replaces }
-    prove every haul, revision in other {
-      every species: Species {
-        revision.weights.get(species) == one.get(haul)?.weights.get(species)
-      }
-    }
-
-    prove every haul, revision in other { one.get(haul) == revision }
     prove every haul: Int { other.get(haul) == one.get(haul) }
   }
 }

@@ -68,15 +68,7 @@ pub fn amendment(book: Logbook, request: Request) -> Amendment {
       book,
       request.changes,
     )
-    if repeats(logged.amendment, request.by, request.reason, asked) {
-      proof equal_drafts(
-        (logged.amendment.share else asked).changed,
-        asked.changed,
-        book,
-        request.changes,
-      )
-      return logged.amendment
-    }
+    if repeats(logged.amendment, request.by, request.reason, asked) { return logged.amendment }
   }
 
   new_amendment(book, request.by, request.reason, asked)

@@ -48,13 +48,6 @@ pub spec fn is_saved(book: Logbook, made: Amendment) -> Bool {
   any logged in book.amendments { identical(logged.amendment, made) }
 }
 
-proof fn equal_drafts(one: Draft, other: Draft, book: Logbook, changes: [Change]) {
-  require one == other and is_draft_of(other, book, changes)
-  claim is_draft_of(one, book, changes)
-
-  prove every haul: Int { one.get(haul) == other.get(haul) }
-}
-
 pub spec fn is_made_without_changes(made: Amendment, request: Request) -> Bool {
   request.changes.is_empty()
     and made.by == request.by
@@ -108,6 +101,7 @@ pub fn is_added_once(
 
   prove if not request.changes.is_empty() { names_replaced(amended, request) }
   for entry in later {
+    // No entry undoes that.
     invariant is_spent(amended, request)
 
     _ = amended.add(entry) catch _ { continue }
