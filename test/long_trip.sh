@@ -43,3 +43,11 @@ done
 "$PROGRAM" trip check > out
 "$PROGRAM" trip history 1 > out
 test "$(grep -c 'replaces 1\.' out)" = $((hauls - 1))
+
+# One command names every haul by its number alone. Of eight runs of it, one adds it.
+moves=$(for haul in $(seq 2 "$hauls"); do printf -- '--move %s 1 fish3=10 ' "$haul"; done)
+for run in $(seq 8); do "$PROGRAM" trip amend --by Ann --reason sorted $moves > "run.$run" & done
+wait
+test "$(cat run.* | grep -c "^confirmed: amendment $hauls ")" = 8
+test "$(cat run.* | grep -c 'already in the logbook')" = 7
+test "$("$PROGRAM" trip show | grep -c ' fish3=90 ')" = $((hauls - 1))
