@@ -39,6 +39,14 @@ sea. It can make any number of changes, which are made in order and accepted or 
     haulbook trip-1 show
     haulbook trip-1 history 1
 
+A haul's number alone stands for its latest version, so `--move 1 2 cod=10` would have done for that
+last amendment. It works in all three changes, with `--share` and `--preview` too, and the two forms
+can be mixed. What's printed still gives each version in full.
+
+**The same change, by the same author and for the same reason, is then taken for a repeat.** It's
+confirmed as `already in the logbook` and changes nothing, which makes it safe to run again after a
+power cut. If a second box was mislabeled too, give another reason, or the latest versions in full.
+
 `show` lists each haul's latest version. `history` lists every version of one haul, or of all of
 them, with who changed what, when and why. A slip that was mistyped is corrected in the open too:
 
@@ -101,6 +109,14 @@ What an entry does:
   versions that you named, by just the weights that you gave. It then keeps the trip's total of each
   species that it doesn't set or reclassify, and without a `--set` the total of all species together.
 
+What a haul's number alone means:
+- In a new amendment it's the haul's latest version, and the amendment is just the one that typing
+  that version gives. A version that's given in full is always taken as it was typed.
+- It's an older version only where the command then asks for exactly the saved amendment that
+  replaced that version. A number that no haul has is refused.
+- Once an `amend` has added its amendment, running it again never adds a second, however it names its
+  hauls and whatever has been entered since.
+
 What a share does:
 - Each species on the slip that your changes leave outside the tolerance totals exactly its landed
   weight. Its fixed figures stay, and each share is less than 1 kg from its exact proportion. Every
@@ -138,10 +154,11 @@ time. They don't say that a command never panics.
 - That commands which run at the same time take turns.
 - Which hauls get a share's leftover kilograms, that a share is refused only for the reasons given,
   and that one which is run again is confirmed as a repeat and not refused.
+- That a rerun with numbers alone is confirmed under its own amendment's number, and not refused.
 - That a preview's lines, or its refusal, are those of the command that then saves it.
 - Reading the command line, and all that's printed. Random trips, with repeats, shares, previews,
-  corrected slips and several tolerances, are compared with a plain model, as are their `show`,
-  `check` and `history`.
+  numbers alone, corrected slips and several tolerances, are compared with a plain model, as are
+  their `show`, `check` and `history`.
 - That case, spacing and invisible characters don't make one species into two. A misspelling does,
   and so does a look-alike letter from another alphabet.
 
