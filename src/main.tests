@@ -739,6 +739,7 @@ test "a repeat may be in either form, and a second box needs other words or its 
 }
 
 test "whatever fails, a move between numbers alone is made once or not at all" with scenarios {
+  set_time_limit(120s)
   command = each(mislabeled, reweighed)
   before_naming(() => check_all_or_nothing("trip {command} --move 1 2 cod=10", reads: [
     "trip show",
