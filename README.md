@@ -89,16 +89,22 @@ The exit code is 0 for success, 1 for a refusal or a `check` that disagrees, 2 f
 command line, 3 if the logbook can't be read or saved, and 4 if the output couldn't be written.
 
 ## What's proved
-When an entry that isn't a repeat is accepted:
+The proofs begin once the command line has been turned into a haul, a slip, a list of changes or a
+share's options, and end before anything is printed. They stop at the write-ahead log, which is the
+library that writes the files, and cover one command at a time. They don't say that a command never
+panics.
+
+Which new entries are accepted:
 - A haul is accepted exactly when there's no slip yet, and no other haul has its times and position.
 - A slip is accepted exactly when there's a haul, and it's either the first and corrects nothing, or
   corrects the slip in force. So the slips form one chain.
 - Without `--share`, changes make an amendment exactly when each is possible in its turn, and each
   haul that they name ends up different.
 - Any amendment is then accepted exactly when there's a slip, it names the latest version of each
-  haul that it revises, and every species on the slip then totals within the tolerance.
+  haul that it revises, and it leaves every species on the slip within the tolerance.
 
-`check` passes exactly when the hauls agree with the slip in force.
+`check` passes exactly when there's a slip in force, and every species on it is within the
+tolerance. A species that isn't on the slip has no limit, in `check` or in an amendment.
 
 What an entry does:
 - No entry changes or removes a haul made at sea, a version, an amendment, a slip or the tolerance.
@@ -106,43 +112,45 @@ What an entry does:
 - Each version replaces the one just before it, so a chain never forks or loops. A haul's later
   versions are exactly those that the amendments gave it.
 - The amendment that's saved has your name and reason. Without `--share`, it revises just the
-  versions that you named, by just the weights that you gave. It then keeps the trip's total of each
-  species that it doesn't set or reclassify, and without a `--set` the total of all species together.
+  versions that you named, by just the weights that you gave.
+- Without `--share` or `--set`, an amendment keeps the trip's total weight. Without `--share`, it
+  keeps the total of each species that it doesn't set or reclassify.
 
 What a haul's number alone means:
-- In a new amendment it's the haul's latest version, and the amendment is just the one that typing
-  that version gives. A version that's given in full is always taken as it was typed.
-- It's an older version only where the command then asks for exactly the saved amendment that
-  replaced that version. A number that no haul has is refused.
-- Once an `amend` has added its amendment, running it again never adds a second, however it names its
-  hauls and whatever has been entered since.
+- It's the haul's latest version, and you get just the amendment that typing that version gives,
+  unless the command is taken for a repeat.
+- It stands for an older version only in a repeat. That takes an earlier amendment with your name
+  and reason, and your changes have to give its figures when they're made to the versions that it
+  replaced. **They needn't be the changes that were typed then:** a `--move` can be taken for a
+  repeat of two `--set`s.
+- A version that's given in full is always taken as it was typed. A number that no haul has is
+  refused.
 
-What a share does:
+What a new share does:
 - Each species on the slip that your changes leave outside the tolerance totals exactly its landed
   weight. Its fixed figures stay, and each share is less than 1 kg from its exact proportion. Every
   other species is just as your changes left it.
 - It's made only for the slip in force, if the hauls that it keeps exist, and if the slip or
   `--off-slip` names every species that the hauls hold after your changes.
 - Each haul that a change names gets a new version, and every new version differs from the last.
-- Run again, whatever has been entered since, it never adds a second amendment.
 
-A preview changes no file. It drafts its amendment just as saving does, and shows it only once the
-same rules have accepted it into the logbook that was read from disk.
+A preview changes no file. It works out its amendment just as saving does, and shows it only if the
+same rules accept it.
 
-What's confirmed:
-- The entry that's written or confirmed is the one that the command asked for. It's written only
-  after the rules have accepted it into the logbook that was read from disk, and only if that
-  doesn't hold it already.
-- A new entry gets its receipt only after the write-ahead log has reported it synced. A repeat gets
-  one only if the logbook holds an entry with every detail the same, under the number that's given.
-- The records of the entries that were accepted, replayed in order, give that very logbook again.
+What `confirmed` means:
+- The entry is the one that the command asked for, with a number alone read as above.
+- A new entry is written only if the rules accept it and the logbook on disk doesn't hold it
+  already. It's confirmed only after the write-ahead log has reported it safely on disk.
+- A repeat is confirmed only if the logbook holds that entry, under the number that's given. **It
+  may have been replaced since,** so `already in the logbook` doesn't mean that its figures are the
+  ones in force.
+- Once an `amend` has added its amendment, running the very same command again never adds a second,
+  whatever has been entered since. That goes for shares and for numbers alone too.
+- Reading the saved entries back, in order, gives the very logbook that accepted them.
 - `new` succeeds only if it has started a log with your tolerance, or found one that has it.
-- An entry is reported as not saved only if the logbook lacked it, and the write-ahead log then said
-  that its write had no effect.
 
-The proofs begin once the command line has been turned into a haul, a slip or a list of changes, and
-end before anything is printed. They stop at the write-ahead log too, and cover one command at a
-time. They don't say that a command never panics.
+An entry is reported as not saved only if the logbook lacked it, and the write-ahead log then said
+that its write had no effect.
 
 ## What's only tested
 - That the log gives back each confirmed record after a power cut, whole, once and in order. The
