@@ -76,3 +76,66 @@ README.md or NOTES.md names each of these gaps. Each was tried, and could hurt a
 - 3,000 hauls of 20 species. A share took under 0.1 s, and the whole `history` took 1 s for 72 MB.
 
 Real power cuts and a failing disk weren't tried.
+
+## 2027-01-07, at a505db7
+A second look at the same code, where the first didn't go. Two more bugs, so four are open. No
+confirmed entry was lost, and nothing panicked. The cases start from the trip above, and `amend` has
+the same author and reason.
+
+### Bugs
+1. **A command that ends in `--preview` can save an amendment.**
+   - Input: `amend --reclassify 1 cod=5 --preview`, where the new species has been left out, as an
+     empty shell variable would do.
+   - Right answer: a mistake on the command line, with exit code 2 and nothing saved. Rule 8 in
+     NOTES.md says that a preview saves nothing. `--reason --preview`, `--off-slip --preview` and
+     `--move 1 2 --preview` are all turned away like that.
+   - What it did: printed `confirmed: amendment 1 (1.2 replaces 1.1)`, and exited with 0. Haul 1 then
+     had `--preview=5 cod=95 haddock=50`, and `check` passed. A second amendment can put the weight
+     back, but the inspector sees both for good.
+   - `--help` or `-h` in that place is saved as a species too, and no help is printed. That's just
+     what someone would type who had forgotten what comes next.
+
+2. **A species in a logbook from the first release can't be named, so its weight can't be amended.**
+   It takes a name with a doubled or a no-break space.
+   - Input: with the build of 6501453, a trip with a tolerance of 10%, hauls of `"sea  bass=100"` and
+     `"sea  bass=50"` (two spaces), and a slip of `"sea bass=150"` (one). Then, with today's build:
+
+         amend --reclassify 1.1 "sea  bass=100" "sea bass" --reclassify 2.1 "sea  bass=50" "sea bass"
+
+   - Right answer: the logbook can be brought to 150 kg of one species. The old build accepts this
+     command, and `check` then agrees. Or else they're one species already, as NOTES.md says.
+   - What it did: `check` listed two species and exited with 1, but the command was refused with
+     `sea bass can't be reclassified as itself`. `--set 1 "sea  bass=0"` "leaves haul 1 as it was".
+     A share says to name the species in `--off-slip`, and still says so when it's named there.
+     `--set 1 "sea  bass=100" --set 2 "sea  bass=50"` was accepted, and `check` then passed with
+     300 kg logged for 150 kg landed.
+   - The message of 74ff32d foresees this, but neither README.md nor NOTES.md tells the user.
+
+### For the owner to decide
+Both follow from the rules as they're written. Each was tried, and could hurt a user.
+
+1. **A corrected slip drops each species that isn't typed again, with no warning.** To mend one
+   figure, `slip --replaces 1 --by office --reason Typo --buyer Quay cod=310` is confirmed, and the
+   70 kg of haddock no longer has a limit. `amend --set 1 haddock=0 --set 2 haddock=0` was then
+   accepted, and `check` passed without a row for haddock. Should the confirmation name what's dropped?
+2. **A later share changes a haul that was weighed aboard.** With 400 kg of cod on the slip,
+   `--share 1 --keep 2` leaves haul 2 at 200 kg. After a correction to 500 kg, `--share 2` takes it to
+   250 kg, with no warning. `history` never shows that the haul was kept, so whoever makes the second
+   share can't find that out. Should it?
+
+### What was tried, and held
+- 3,500 runs of the built program with one system call made to fail, once or from then on, or with
+  a kill at that call. They covered each entry of a trip, I/O errors, a full disk, and logs of up to
+  1 MB. Each entry was whole or absent, none that was confirmed was lost, and a rerun counted once.
+- 300 random trips with versions in full, changing from one of three earlier builds (6501453,
+  57b1364, 3d34f78) to today's in mid-trip. All of about 9,800 `amend` commands answered as before.
+  The first two builds refuse a logbook that today's has amended, and leave its files alone.
+- `new` on a copy that lacks a log file, with and without logbook.count. It never started afresh.
+  A pipe, a broken link, a loop of links and another trip inside the folder did no harm.
+- Other options with a value left out or one too many, odd spellings of numbers and times, bytes
+  that aren't UTF-8, and weights and numbers of 2^63 - 1.
+- 60 different amendments by numbers alone, run at once among 60 `check`s. Each counted once.
+- 2,000 versions of one haul with one reason took under 0.1 s a command. A command with 20,000
+  `--set`s took 5 s.
+
+Real power cuts, and a second user or a read-only disk, weren't tried.
