@@ -752,6 +752,55 @@ test "commands with numbers alone, run at once, act as if one went first" with s
   before_naming(() => check_concurrent(command, other, reads: ["trip show"]))
 }
 
+// The trip in the ticket that reported faults in repeats and previews.
+fn with_two_hauls_of_cod(scene: fn()) {
+  on_laptop(() => {
+    start_logbook("10")
+    _ = ok("haul {first_tow} cod=100")
+    _ = ok("haul {second_tow} cod=200")
+    _ = ok("slip --buyer Quay cod=300")
+    scene()
+  })
+}
+
+// Each haul's latest version and its weights, as in "1.2 cod=90".
+fn latest_versions() -> List<Text> {
+  ok("show").lines()[1..].map(line => {
+    words = line.words().list()
+    "{words[0]} {words[5..].join(" ")}"
+  })
+}
+
+test "weights that are set back to those that a move once gave aren't that move's repeat"
+    with scenarios {
+  with_two_hauls_of_cod(() => {
+    _ = ok("{amend} --move 1 2 cod=10")
+    _ = ok("{amend} --move 1 2 cod=5")
+    confirmed = "confirmed: amendment 3 (1.4 replaces 1.3, 2.4 replaces 2.3)"
+    expect ok("{amend} --set 1 cod=90 --set 2 cod=210") == "{confirmed}\n"
+    expect ok("{amend} --set 1.3 cod=90 --set 2 cod=210")
+      == "{confirmed}, which was already in the logbook\n"
+    expect latest_versions() == ["1.4 cod=90", "2.4 cod=210"]
+  })
+}
+
+test "a move isn't a repeat of other changes that gave the same figures" with scenarios {
+  (earlier, options) = each(
+    ("--set 1 cod=90 --set 2 cod=210", ""),
+    ("--move 1 2 cod=4 --move 1 2 cod=6", " --share 1"),
+  )
+  with_two_hauls_of_cod(() => {
+    _ = ok("{amend} {earlier}{options}")
+
+    // With every version in full, it's the figures that count.
+    expect ok("{amend} --move 1.1 2.1 cod=10{options}").ends_with("already in the logbook\n")
+    expect_refused("{amend} --move 1.1 2 cod=10{options}", "haul 1 is at version 1.2, not 1.1")
+    expect ok("{amend} --move 1 2 cod=10{options}")
+      == "confirmed: amendment 2 (1.3 replaces 1.2, 2.3 replaces 2.2)\n"
+    expect latest_versions() == ["1.3 cod=80", "2.3 cod=220"]
+  })
+}
+
 // logbook.0 as the release before shares wrote it for `short_trip`, less the zeros that pad it.
 const log_before_shares = """
   CjIxODQyMTM0OTYgMSAKCjMwMDQ2ODc5MDEgMTUggq8uv0PB9GEZ6AMe5i3V1HpkBgoKMjgxMjk1NDYwNyA1MCCCry6/Q8Fv
