@@ -37,6 +37,7 @@ pub data Asked { changed: List<Revised>, kept: Set<Int>, set: Set<(Int, Int)> }
 
 pub data Amendment {
   signature: Signature,
+  edits: List<Edit>,
   revised: List<Revised>,
   slip: Int,
   asked: Asked? = none,
@@ -90,6 +91,12 @@ fn Edit.option(self) -> Text {
   }
 }
 
+fn options(edits: [Edit]) -> List<Text> { edits.map(change => change.option()).sorted() }
+
+fn Request.edits(self) -> List<Edit> {
+  if self is :amend(_, edits) | :share(_, edits, _) { edits } else { [] }
+}
+
 pub fn Request.renamed(self, rename: fn(Name) -> Name) -> Request {
   match self {
     :haul(_, _) | :slip(_) => self
@@ -141,10 +148,13 @@ pub fn Trip.agrees(self) -> Bool {
 }
 
 // A request is a repeat if it would have made an amendment, had it been typed in that one's place.
+// With a number alone, it also needs the changes that were typed then, in any order.
 pub fn Trip.enter(edit self, request: Request) -> Answer {
-  for at in 0..@amendments.size {
+  for at, earlier in @amendments {
+    typed_then = @in_full(request, at)
+    if typed_then != request and options(typed_then.edits()) != options(earlier.edits) { continue }
     var trial = copy self
-    answer = trial.enter_in_full(@in_full(request, at))
+    answer = trial.enter_in_full(typed_then)
     if answer is :repeat(entry) and entry.starts_with("amendment {at + 1} ") { return answer }
   }
 
@@ -220,7 +230,7 @@ fn Trip.amend(edit self, signature: Signature, edits: [Edit]) -> Answer {
     }
   }
 
-  @accept(Amendment { signature, revised, slip: @slips.size })
+  @accept(Amendment { signature, edits, revised, slip: @slips.size })
 }
 
 fn Trip.is_unchanged(self, one: Revised) -> Bool {
@@ -289,7 +299,7 @@ fn Trip.share(edit self, signature: Signature, edits: [Edit], sharing: Sharing) 
     return :refused
   }
 
-  @accept(Amendment { signature, revised, slip: sharing.slip, asked, totals })
+  @accept(Amendment { signature, edits, revised, slip: sharing.slip, asked, totals })
 }
 
 // Returns false if the species can't be shared.

@@ -1,7 +1,7 @@
 // Draws requests for the model test. They follow the trip so far, so that many are accepted and the
 // rest only just miss.
 import random { Rng }
-import ./model { Catch, Edit, Name, Request, Sharing, Signature, Slip, Trip }
+import ./model { Catch, Edit, Name, Request, Revised, Sharing, Signature, Slip, Trip }
 
 pub fn next_request(edit rng: Rng, trip: Trip, earlier: [Request]) -> Request {
   if not earlier.is_empty() and rng.below(5) == 0 {
@@ -49,15 +49,49 @@ pub fn next_request_with_shares(edit rng: Rng, trip: Trip, earlier: [Request]) -
 }
 
 // The same again, with most hauls named by their numbers alone. A request that's made again may
-// name them either way.
+// name them either way, and may reach the same figures by other changes.
 pub fn next_request_with_numbers(edit rng: Rng, trip: Trip, earlier: [Request]) -> Request {
-  request = if not trip.amendments.is_empty() and rng.below(4) == 0 {
-    earlier[earlier.size - 1 - rng.below(trip.amendments.size)]
+  request = if not trip.amendments.is_empty() and rng.below(3) == 0 {
+    again = earlier[earlier.size - 1 - rng.below(trip.amendments.size)]
+    match again {
+      :amend(signature, edits) => :amend(signature, restated(edit rng, trip, edits))
+      :share(signature, edits, sharing) =>
+        :share(signature, restated(edit rng, trip, edits), sharing)
+      :haul(_, _) | :slip(_) => again
+    }
   } else {
     next_request_with_shares(edit rng, trip, earlier)
   }
 
   request.renamed(name => Name { ..name, is_alone: rng.below(4) > 0 })
+}
+
+// Half of the time these are the same changes. The rest are likely to give the same figures.
+fn restated(edit rng: Rng, trip: Trip, edits: [Edit]) -> List<Edit> {
+  match rng.below(10) {
+    0 | 1 => edits.reversed()
+    2 | 3 => edits.flat_map(change => in_two_steps(change))
+    4 => trip.amendments[rng.below(trip.amendments.size)].revised.flat_map(one => as_sets(one))
+    else => edits
+  }
+}
+
+fn in_two_steps(change: Edit) -> List<Edit> {
+  match change {
+    :move(source, target, fish, kg) => [
+      :move(source, target, fish, kg / 2),
+      :move(source, target, fish, kg - kg / 2),
+    ]
+    :reclassify(name, wrong, right, kg) => [
+      :reclassify(name, wrong, right, kg / 2),
+      :reclassify(name, wrong, right, kg - kg / 2),
+    ]
+    :set(_, _, _) => [change, change]
+  }
+}
+
+fn as_sets(revised: Revised) -> List<Edit> {
+  [0, 1, 2].map(fish => Edit.set(revised.name, fish, revised.weights[fish] else 0))
 }
 
 fn distant_slip(edit rng: Rng, trip: Trip) -> Slip {
