@@ -23,6 +23,9 @@
 9. Running a share again, after a power cut or later, never adds a second amendment.
 10. A haul that's named by its number alone gets the same new figures as if I had typed its latest
     version, unless the command is a repeat (rules 5 and 9).
+11. A change that I have never given is made or refused, and never confirmed as a repeat. The
+    exceptions are a command with every version in full, and an amendment that was saved without
+    its changes. Both are matched by their figures.
 
 ## Other rules
 - A tolerance is from 0 to 100, with up to two decimal places. A position has up to six.
@@ -63,7 +66,8 @@
 - `--move`, `--reclassify` and `--set` take `2` for haul 2's latest version, as it is before the
   command. The forms can be mixed. `2` with any other version of haul 2 is refused as two versions.
 - A command is a repeat if it would be one with the versions that an earlier amendment replaced in
-  place of its numbers, whatever has been entered since. It's confirmed as the first such amendment.
+  place of its numbers, and it has the changes that that amendment was given, each as many times.
+  That holds whatever has been entered since. It's confirmed as the first such amendment.
 - A number that no haul has is refused before any change is tried. One that's too large to read is a
   mistake on the command line, as it is in a version.
 

@@ -47,6 +47,12 @@ can be mixed. What's printed still gives each version in full.
 confirmed as `already in the logbook` and changes nothing, which makes it safe to run again after a
 power cut. If a second box was mislabeled too, give another reason, or the latest versions in full.
 
+With a number alone, a repeat has to have the same changes as the earlier amendment and give the
+same figures. Their order doesn't matter, nor which form named a haul. With every version in full,
+the same figures are enough. **There's a limit:** earlier releases didn't save an amendment's
+changes, so theirs are matched by their figures alone, and a `--move` can be taken for a repeat of
+two `--set`s. Give another reason to get past that.
+
 `show` lists each haul's latest version. `history` lists every version of one haul, or of all of
 them, with who changed what, when and why. A slip that was mistyped is corrected in the open too:
 
@@ -77,8 +83,8 @@ Add `--preview` to any `amend` to look before you save. In place of the first am
     preview: nothing saved
     1.2 replaces 1.1: cod 300 -> 220, haddock 80 -> 125
 
-Logbooks from before there were shares open as they did. But once this version has saved any
-amendment in a logbook, earlier versions can't open it, so update every computer that reads it.
+Logbooks from earlier releases open as they did. But once this release has saved any amendment in a
+logbook, earlier ones can't open it, so update every computer that reads it.
 
 ## After a power cut
 An entry is on disk before `confirmed` is printed. If you didn't see that word, run the same command
@@ -121,8 +127,8 @@ What a haul's number alone means:
   unless the command is taken for a repeat.
 - It stands for an older version only in a repeat. That takes an earlier amendment with your name
   and reason, and your changes have to give its figures when they're made to the versions that it
-  replaced. **They needn't be the changes that were typed then:** a `--move` can be taken for a
-  repeat of two `--set`s.
+  replaced. They also have to be the changes that it was given, in any order, unless it was saved
+  without them. Every new amendment is saved with them.
 - A version that's given in full is always taken as it was typed. A number that no haul has is
   refused.
 
@@ -141,9 +147,9 @@ What `confirmed` means:
 - The entry is the one that the command asked for, with a number alone read as above.
 - A new entry is written only if the rules accept it and the logbook on disk doesn't hold it
   already. It's confirmed only after the write-ahead log has reported it safely on disk.
-- A repeat is confirmed only if the logbook holds that entry, under the number that's given. **It
-  may have been replaced since,** so `already in the logbook` doesn't mean that its figures are the
-  ones in force.
+- A repeat is confirmed only if the logbook holds an entry with the same words and figures, under
+  the number that's given. **It may have been replaced since,** so `already in the logbook` doesn't
+  mean that its figures are the ones in force.
 - Once an `amend` has added its amendment, running the very same command again never adds a second,
   whatever has been entered since. That goes for shares and for numbers alone too.
 - Reading the saved entries back, in order, gives the very logbook that accepted them.

@@ -1,8 +1,7 @@
 // The command line, and how the values on it are read.
 import cli
 import unicode
-import chain/draft { Change }
-import chain/entries { Correction, Haul, Latitude, Longitude, Slip, Tow, Words }
+import chain/entries { Change, Correction, Haul, Latitude, Longitude, Slip, Tow, Words }
 import chain/share
 import reconcile/tolerance { Percent }
 import reconcile/weights { Kg, Species, Weights }

@@ -4,8 +4,8 @@
 import cli
 import io
 import system
-import chain/draft { Change, DraftError }
-import chain/entries { Amendment, Entry, Event }
+import chain/draft { DraftError }
+import chain/entries { Amendment, Change, Entry, Event }
 import chain/journal { StorageError }
 import chain/logbook { Logbook, Refusal, holds, keeps_hauls }
 import chain/share
@@ -118,18 +118,20 @@ fn amendment(book: Logbook, options: AmendOptions) -> Amendment {
     }
   }
 
-  // A new amendment has the figures that the latest versions give, and a rerun is never new.
+  // A new amendment has the figures that the latest versions give, and saves the changes that it
+  // was given. A rerun is never new.
   claim if succeeds and every number: Int { not holds(book, Event.amendment(result), number) } {
     changes = naming.changes_in_full(book, options)
     naming.are_in_full(changes, options, book, none)
       and naming.is_rerun(result, book, options, changes)
+      and result.given == changes
   }
 
   claim every changes: List<Change> {
     if succeeds and any logged in book.amendments {
       naming.is_rerun(logged.amendment, book, options, changes)
     } {
-      any logged in book.amendments { logged.amendment == result }
+      any logged in book.amendments { logged.amendment.matches(result) }
     }
   }
 
@@ -144,7 +146,7 @@ fn amendment(book: Logbook, options: AmendOptions) -> Amendment {
     draft.only_one_draft(revisions, logged.amendment.revisions, book, changes)
   }
 
-  Amendment { by: options.by, reason: options.reason, revisions }
+  Amendment { by: options.by, reason: options.reason, revisions, given: changes }
 }
 
 // Adds an amendment as the amend command does, then any other entries, and drafts it again. Nothing

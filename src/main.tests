@@ -820,6 +820,15 @@ test "a logbook from before there were shares opens, knows its repeats and can b
     write_file("trip/logbook.1", "\n{"-".repeat(62)}\n")
     write_file("trip/logbook.count", "5\n")
     expect ok("{amend} {reconciling}").ends_with("which was already in the logbook\n")
+
+    // Its amendment didn't save its changes, so any that give its figures are taken for a repeat.
+    for changes in [
+      "--reclassify 1 cod=40 haddock --set 2 cod=170",
+      "--set 1 cod=260 --set 1 haddock=120 --set 2 cod=170",
+    ] {
+      expect ok("{amend} {changes}").ends_with("which was already in the logbook\n")
+    }
+
     _ = ok("slip --buyer Quay cod=860 haddock=165 --replaces 1 --by office --reason typo")
     expect ok("{amend} --share 2")
       == "confirmed: amendment 2 (1.3 replaces 1.2, 2.3 replaces 2.2)\n"

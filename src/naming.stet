@@ -5,8 +5,8 @@
 // repeat.
 part naming_rules
 
-import chain/draft { Change, Version, changes_each_haul, is_made_by }
-import chain/entries { Amendment, Revision }
+import chain/draft { changes_each_haul, is_made_by }
+import chain/entries { Amendment, Change, Revision, Version }
 import chain/logbook { Logbook, Refusal }
 import chain/share
 import ./arguments { AmendOptions, ChangeOption, Name }
@@ -65,6 +65,7 @@ fn repeats(book: Logbook, earlier: Amendment, options: AmendOptions, changes: [C
   claim result == asks_for(earlier, book, options, changes)
 
   if earlier.by != options.by or earlier.reason != options.reason { return false }
+  if earlier.given is some(given) and tally(given) != tally(changes) { return false }
 
   // Changes that can't be made to its versions didn't make it.
   if options.share_request(changes) is some(request) {
@@ -74,6 +75,17 @@ fn repeats(book: Logbook, earlier: Amendment, options: AmendOptions, changes: [C
   revisions = draft.revise(book, changes) catch _ { return false }
   proof draft.only_one_draft(revisions, earlier.revisions, book, changes)
   earlier.share is none and earlier.revisions == revisions
+}
+
+// How many times each change is given.
+fn tally(changes: [Change]) -> Map<Change, Int> {
+  claim every change: Change {
+    result.get(change) == if changes.has(change) { some(changes.count_of(change)) } else { none }
+  }
+
+  var counts = Map<Change, Int>()
+  for change in changes { counts.increment(change) }
+  counts
 }
 
 fn in_full(option: ChangeOption, book: Logbook, earlier: Map<Int, Revision>) -> Change {

@@ -61,13 +61,15 @@ pub spec fn names_missing_haul(option: ChangeOption, book: Logbook) -> Bool {
   }
 }
 
-// Whether the command, with these as its changes, asks for just what an earlier amendment did.
+// Whether the command, with these as its changes, asks for just what an earlier amendment did, and
+// by the same changes in any order. One that didn't save its changes goes by its figures alone.
 pub spec fn asks_for(
   earlier: Amendment,
   book: Logbook,
   options: AmendOptions,
   changes: [Change],
 ) -> Bool {
+  if earlier.given is some(given) and not is_permutation(given, changes) { return false }
   if options.share_request(changes) is some(request) {
     share.is_made_for(earlier, book, request)
   } else {

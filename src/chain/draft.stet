@@ -8,19 +8,8 @@ part draft_rules
 
 import reconcile/changes
 import reconcile/weights { Kg, Species, Weights, species_in, weight_of }
-import ./entries { Amendment, Entry, Revision, Revisions, Words }
+import ./entries { Amendment, Change, Entry, Revision, Revisions, Version, Words }
 import ./logbook { Logbook, Refusal, keeps_hauls }
-
-pub data Version { haul: Int, number: Int }
-
-pub Version is Shown {
-  fn text(self) -> Text { "{@haul}.{@number}" }
-}
-
-pub type Change =
-  | move(source: Version, target: Version, species: Species, kg: Kg)
-  | reclassify(version: Version, wrong: Species, right: Species, kg: Kg)
-  | set(version: Version, species: Species, kg: Kg)
 
 pub type DraftError =
   | no_such_version(Version)

@@ -3,7 +3,7 @@ pub module
 
 import bytes { Bytes }
 import reconcile/tolerance { Percent }
-import reconcile/weights { Species, Weights }
+import reconcile/weights { Kg, Species, Weights }
 
 pub type Degrees = Decimal(6)
 pub type Latitude = Degrees where -90 <= it <= 90, "has to be from -90 to 90"
@@ -32,6 +32,20 @@ pub data Revision { replaces: Int, weights: Weights }
 // Revisions by their haul's number. A Map can't give one haul two new versions at once.
 pub type Revisions = Map<Int, Revision> where not it.is_empty()
 
+pub data Version { haul: Int, number: Int }
+
+// It's saved as its two numbers, and not as its text.
+pub Version is Bytes
+
+pub Version is Shown {
+  fn text(self) -> Text { "{@haul}.{@number}" }
+}
+
+pub type Change =
+  | move(source: Version, target: Version, species: Species, kg: Kg)
+  | reclassify(version: Version, wrong: Species, right: Species, kg: Kg)
+  | set(version: Version, species: Species, kg: Kg)
+
 // What an amendment that shared the landed weights was asked to do.
 pub data Share {
   slip: Int,
@@ -42,7 +56,23 @@ pub data Share {
 }
 
 // It often takes changes to several hauls to reconcile a slip, so they're saved as one record.
-pub data Amendment { by: Words, reason: Words, revisions: Revisions, share: Share? = none }
+pub data Amendment {
+  by: Words,
+  reason: Words,
+  revisions: Revisions,
+  share: Share? = none,
+  given: List<Change>? = none,  // the changes that were asked for, which older releases didn't save
+}
+
+// Whether two amendments do the same thing, even if they were given other changes.
+pub fn Amendment.matches(self, other: Amendment) -> Bool {
+  claim result == (Amendment { ..self, given: other.given } == other)
+
+  @by == other.by
+    and @reason == other.reason
+    and @revisions == other.revisions
+    and @share == other.share
+}
 
 // A log begins with its only `start`.
 pub type Event = start(tolerance: Percent) | haul(Haul) | slip(Slip) | amendment(Amendment)

@@ -104,14 +104,14 @@ pub spec fn keeps_hauls(before: [Chain], after: [Chain]) -> Bool {
   }
 }
 
-// Whether the logbook has this entry under this number, with every detail the same.
+// Whether the logbook has this entry under this number, with the same words and figures.
 pub spec fn holds(book: Logbook, event: Event, number: Int) -> Bool {
   match event {
     :start(_) => false
     :haul(haul) => 1 <= number <= book.hauls.size and book.hauls[number - 1].at_sea == haul
     :slip(slip) => 1 <= number <= book.slips.size and book.slips[number - 1].slip == slip
-    :amendment(amendment) =>
-      1 <= number <= book.amendments.size and book.amendments[number - 1].amendment == amendment
+    :amendment(amendment) => 1 <= number <= book.amendments.size
+      and book.amendments[number - 1].amendment.matches(amendment)
   }
 }
 
@@ -146,8 +146,8 @@ pub fn Logbook.latest_weights(self) -> List<Weights> {
   @hauls.map(chain => chain.latest_weights())
 }
 
-// Returns the number of an earlier entry that's exactly this one. Someone who isn't sure that an
-// entry was saved can make it again, and it's then confirmed and not added.
+// Returns the number of an earlier entry that's the same as this one. Someone who isn't sure that
+// an entry was saved can make it again, and it's then confirmed and not added.
 pub fn Logbook.number_of(self, event: Event) -> Int? {
   // Only an entry that's in the logbook counts as a repeat, and every such entry does.
   claim if result is some(number) { holds(self, event, number) }
@@ -159,7 +159,7 @@ pub fn Logbook.number_of(self, event: Event) -> Int? {
     :start(_) => none
     :haul(haul) => @hauls.find_where(chain => chain.at_sea == haul)
     :slip(slip) => @slips.find_where(logged => logged.slip == slip)
-    :amendment(amendment) => @amendments.find_where(logged => logged.amendment == amendment)
+    :amendment(amendment) => @amendments.find_where(logged => logged.amendment.matches(amendment))
   }
 
   (try index) + 1

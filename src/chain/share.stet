@@ -8,10 +8,8 @@ part share_rules
 
 import reconcile/shares { Fixed, column, is_shared_out, not_on_slip, share_out }
 import reconcile/weights { Species, Weights }
-import ./draft {
-  Change, Draft, DraftError, Version, changed_species, is_draft_of, is_made_by, make_changes,
-}
-import ./entries { Amendment, Entry, Revision, Share, Words }
+import ./draft { Draft, DraftError, changed_species, is_draft_of, is_made_by, make_changes }
+import ./entries { Amendment, Change, Entry, Revision, Share, Version, Words }
 import ./logbook { Chain, Logbook, Refusal, check_names_latest, names_latest, weights_after }
 
 pub data Request {
@@ -50,7 +48,9 @@ pub fn amendment(book: Logbook, request: Request) -> Amendment {
     is_saved(book, result)
   }
 
-  claim if succeeds and not is_saved(book, result) { is_made_for(result, book, request) }
+  claim if succeeds and not is_saved(book, result) {
+    is_made_for(result, book, request) and result.given == request.changes
+  }
 
   asked = asked_for(book, request)
   for at, logged in book.amendments {
@@ -71,7 +71,7 @@ pub fn amendment(book: Logbook, request: Request) -> Amendment {
     if repeats(logged.amendment, request.by, request.reason, asked) { return logged.amendment }
   }
 
-  new_amendment(book, request.by, request.reason, asked)
+  new_amendment(book, request, asked)
 }
 
 // Whether this request asks for what an earlier amendment did. Fails if its changes can't be made.
@@ -132,10 +132,11 @@ fn repeats(earlier: Amendment, by: Words, reason: Words, asked: Share) -> Bool {
     and share.off_slip.all(species => asked.off_slip.has(species))
 }
 
-fn new_amendment(book: Logbook, by: Words, reason: Words, asked: Share) -> Amendment {
+fn new_amendment(book: Logbook, request: Request, asked: Share) -> Amendment {
   claim if succeeds {
-    result.by == by
-      and result.reason == reason
+    result.by == request.by
+      and result.reason == request.reason
+      and result.given == request.changes
       and result.share is some(share)
       and identical(share, Share { ..asked, off_slip: share.off_slip })
       and every species in share.off_slip { asked.off_slip.has(species) }
@@ -202,7 +203,7 @@ fn new_amendment(book: Logbook, by: Words, reason: Words, asked: Share) -> Amend
 
   if revisions.is_empty() { fail DraftError.nothing_to_share }
   share = Share { ..asked, off_slip: not_on_slip(changed, landed) }
-  Amendment { by, reason, revisions, share }
+  Amendment { by: request.by, reason: request.reason, revisions, share, given: request.changes }
 }
 
 // Revises each haul whose weights differ from its latest, in haul order.
