@@ -801,6 +801,17 @@ test "a move isn't a repeat of other changes that gave the same figures" with sc
   })
 }
 
+test "an option isn't saved as the species that was left out of a --reclassify" with scenarios {
+  with_two_hauls_of_cod(() => {
+    before = logbook_files()
+    for option in ["--preview", "--help", "-h"] {
+      expect_invalid("{amend} --reclassify 1 cod=5 {option}", "can't begin with -")
+    }
+
+    expect logbook_files() == before
+  })
+}
+
 // logbook.0 as the release before shares wrote it for `short_trip`, less the zeros that pad it.
 const log_before_shares = """
   CjIxODQyMTM0OTYgMSAKCjMwMDQ2ODc5MDEgMTUggq8uv0PB9GEZ6AMe5i3V1HpkBgoKMjgxMjk1NDYwNyA1MCCCry6/Q8Fv
