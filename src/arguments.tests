@@ -68,3 +68,18 @@ test "each name and reason needs something to read, and is then kept as it was g
     expect slip_words(fine, blank, fine) is none and slip_words(fine, fine, blank) is none
   }
 }
+
+fn can_reclassify(weight: Str, species: Str) -> Bool {
+  given = ["--by=Ann", "--reason=sorted", "--reclassify", "1", weight, species]
+  _ = cli.parse<AmendOptions>("amend", given) catch _ { return false }
+  true
+}
+
+test "weight can be reclassified from a species that begins with a dash, but never to one" (
+  rest: Text,
+) {
+  name = "{each("", " ", "\u{200B}")}{each("-", "--", "x-")}{rest}"
+  species = SpeciesName.read(name)?.species else return
+  expect can_reclassify("cod=5", name) == not species.starts_with("-")
+  expect can_reclassify("{name}=5", "cod")
+}

@@ -812,6 +812,34 @@ test "an option isn't saved as the species that was left out of a --reclassify" 
   })
 }
 
+// Runs a command with an option that saves nothing in place of each of its words in turn.
+fn expect_no_word_hides(option: Str, command: Str) {
+  before = logbook_files()
+  words = command.words().list()
+  for at in 0..words.size {
+    typed = "trip {words[..at].join(" ")} {option} {words[at + 1..].join(" ")}"
+    expect not run_command(typed).stdout.starts_with("confirmed") and logbook_files() == before
+  }
+
+  expect ok(command).starts_with("confirmed")
+}
+
+test "whichever word is left out, a command that asks for a preview or for help saves nothing"
+    with scenarios {
+  option = each("--preview", "--help", "-h")
+  at_sea(() => {
+    for command in [
+      "haul {third_tow} ling=5",
+      "slip --buyer Quay cod=500",
+      "slip --buyer Quay cod=490 --replaces 1 --by office --reason typo",
+      "amend --by Ann --reason one --move 1 2 cod=5 --reclassify 1 cod=5 hake --set 2 cod=201",
+      "amend --by Ann --reason two --share 2 --set 1 cod=9 --keep 1 --off-slip haddock --off-slip hake --off-slip ling",
+    ] {
+      expect_no_word_hides(option, command)
+    }
+  })
+}
+
 // logbook.0 as the release before shares wrote it for `short_trip`, less the zeros that pad it.
 const log_before_shares = """
   CjIxODQyMTM0OTYgMSAKCjMwMDQ2ODc5MDEgMTUggq8uv0PB9GEZ6AMe5i3V1HpkBgoKMjgxMjk1NDYwNyA1MCCCry6/Q8Fv
