@@ -39,6 +39,10 @@ sea. It can make any number of changes, which are made in order and accepted or 
     haulbook trip-1 show
     haulbook trip-1 history 1
 
+Weight can't be reclassified to a species that begins with `-`, which would be an option such as
+`--preview` with the species left out. Any that's already under such a name can be put back, as in
+`--reclassify 1.2 --preview=5 cod`.
+
 A haul's number alone stands for its latest version, so `--move 1 2 cod=10` would have done for that
 last amendment. It works in all three changes, with `--share` and `--preview` too, and the two forms
 can be mixed. What's printed still gives each version in full.

@@ -69,7 +69,7 @@ pub type ChangeOption =
   // move weight between hauls: 1.1 2.1 cod=40, or 1 2 cod=40 for their latest versions
   | move(Name, Name, Weight)
   // correct a species: 1.1 cod=40 haddock, or 1 cod=40 haddock
-  | reclassify(Name, Weight, SpeciesName)
+  | reclassify(Name, Weight, NewSpecies)
   | set(Name, Weight)  // correct a weight: 1.1 cod=260, or 1 cod=260
 
 pub Arguments is cli.Cli { folder as "FOLDER", command as "COMMAND" }
@@ -159,6 +159,10 @@ pub SpeciesName is FromText {
 
   fn read(text: Str) -> SpeciesName? { SpeciesName { species: try read_species(text) } }
 }
+
+// If it's left out, cli takes the next word for it, even an option such as --preview.
+pub type NewSpecies = SpeciesName
+  where not it.species.starts_with("-"), "needs a new species, which can't begin with -"
 
 pub data Weight { species: Species, kg: Kg }
 

@@ -812,6 +812,18 @@ test "an option isn't saved as the species that was left out of a --reclassify" 
   })
 }
 
+test "weight that's under an option's name can be put back" with scenarios {
+  name = each("--preview", "--help", "-h")
+  changes = each("--reclassify 1 {name}=5 cod", "--set 1 {name}=0 --set 1 cod=100")
+  on_laptop(() => {
+    start_logbook("10")
+    _ = ok("haul {first_tow} -- cod=95 {name}=5")
+    _ = ok("slip --buyer Quay cod=100")
+    expect ok("{amend} {changes}") == "confirmed: amendment 1 (1.2 replaces 1.1)\n"
+    expect latest_versions() == ["1.2 cod=100"]
+  })
+}
+
 // Runs a command with an option that saves nothing in place of each of its words in turn.
 fn expect_no_word_hides(option: Str, command: Str) {
   before = logbook_files()
