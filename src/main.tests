@@ -852,6 +852,75 @@ test "whichever word is left out, a command that asks for a preview or for help 
   })
 }
 
+// `latest` has the latest version of each haul whose version has been replaced.
+fn replaced_warning(amendment: Int, latest: Str, is_share: Bool = false) -> Text {
+  "haulbook: warning: nothing changes, and what amendment {amendment} made has since been replaced "
+    + "(now at {latest}); "
+    + if is_share {
+      "to share anew, give another reason, the slip in force, and any hauls' latest versions\n"
+    } else {
+      "to make the change anew, give the latest versions in full, or numbers alone and another reason\n"
+    }
+}
+
+fn replaced_slip_warning(slip: Int, in_force: Int) -> Text {
+  "haulbook: warning: nothing changes, and slip {slip} has since been replaced; "
+    + "slip {in_force} is in force, so to correct it, give --replaces {in_force}\n"
+}
+
+test "a repeat warns that its version has been replaced, and so does its preview" with scenarios {
+  anew = each("{amend} --set 1.3 cod=90", "amend --by Ann --reason again --set 1 cod=90")
+  with_two_hauls_of_cod(() => {
+    _ = ok("{amend} --set 1 cod=90")
+    _ = ok("{amend} --set 1 cod=110")
+    stderr = replaced_warning(1, "1.3")
+    for command in ["{amend} --set 1 cod=90", "{amend} --set 1.1 cod=90"] {
+      expect previewed(command)
+        == CommandResult { stdout: "preview: already amendment 1\n", stderr }
+      expect run_command("trip {command}") == CommandResult {
+        stdout: "confirmed: amendment 1 (1.2 replaces 1.1), which was already in the logbook\n",
+        stderr,
+      }
+    }
+
+    expect ok(anew) == "confirmed: amendment 3 (1.4 replaces 1.3)\n"
+  })
+}
+
+test "a slip that's entered again after it was corrected names the slip in force" with scenarios {
+  correction = "slip --buyer Quay cod=310 --by office --reason typo --replaces"
+  with_two_hauls_of_cod(() => {
+    for slip in [1, 2] { _ = ok("{correction} {slip}") }
+    for index, command in ["slip --buyer Quay cod=300", "{correction} 1"] {
+      expect run_command("trip {command}") == CommandResult {
+        stdout: "confirmed: slip {index + 1}, which was already in the logbook\n",
+        stderr: replaced_slip_warning(index + 1, 3),
+      }
+    }
+
+    expect ok("{correction} 2") == "confirmed: slip 3, which was already in the logbook\n"
+  })
+}
+
+// The cases that came with that ticket.
+test "a repeat in another order is still known once other changes have replaced it" with scenarios {
+  sorted = "amend --by office --reason 'Sorted on the quay'"
+  on_laptop(() => {
+    start_logbook("10")
+    _ = ok("haul {first_tow} cod=100 haddock=50")
+    _ = ok("slip --buyer 'Quay Fish' cod=85 haddock=65")
+    first = "confirmed: amendment 1 (1.2 replaces 1.1)"
+    expect ok("{sorted} --set 1 cod=90 --set 1 haddock=60") == "{first}\n"
+    expect ok("{sorted} --reclassify 1 cod=10 haddock")
+      == "confirmed: amendment 2 (1.3 replaces 1.2)\n"
+    expect_invalid("{sorted} --reclassify 1 cod=2 --preview", "can't begin with -")
+    expect run_command("trip {sorted} --set 1 haddock=60 --set 1 cod=90") == CommandResult {
+      stdout: "{first}, which was already in the logbook\n",
+      stderr: replaced_warning(1, "1.3"),
+    }
+  })
+}
+
 // logbook.0 as the release before shares wrote it for `short_trip`, less the zeros that pad it.
 const log_before_shares = """
   CjIxODQyMTM0OTYgMSAKCjMwMDQ2ODc5MDEgMTUggq8uv0PB9GEZ6AMe5i3V1HpkBgoKMjgxMjk1NDYwNyA1MCCCry6/Q8Fv
