@@ -1283,6 +1283,14 @@ fn check_random_trip(seed: u64, kind: TripKind) {
         expect shown == CommandResult { ..result, stdout: trip.preview(request) }
       }
 
+      if result.exit_code == 0 {
+        expect result.stderr == match trip.outdated(request) {
+          none => ""
+          some(:slip(number, in_force)) => replaced_slip_warning(number, in_force)
+          some(:amendment(number, latest, is_share)) => replaced_warning(number, latest, is_share)
+        }
+      }
+
       match trip.enter(request) {
         :added(entry) => {
           expect (result.exit_code, result.stdout) == (0, "confirmed: {entry}\n")

@@ -165,8 +165,7 @@ pub fn Trip.enter(edit self, request: Request) -> Answer {
 fn Trip.in_full(self, request: Request, amendments: Int) -> Request {
   request.renamed(name => {
     if not name.is_alone { return name }
-    revisions =
-      @amendments[..amendments].count(made => made.revised.any(one => one.name.haul == name.haul))
+    revisions = @amendments[..amendments].count(made => made.revises(name.haul))
     Name { haul: name.haul, version: 1 + revisions }
   })
 }
@@ -193,6 +192,28 @@ fn Trip.enter_in_full(edit self, request: Request) -> Answer {
     :share(signature, edits, sharing) => @share(signature, edits, sharing)
   }
 }
+
+// What a repeat has to warn of, if its figures are no longer those in force.
+pub type Outdated = slip(Int, in_force: Int) | amendment(Int, latest: Text, is_share: Bool)
+
+pub fn Trip.outdated(self, request: Request) -> Outdated? {
+  var trial = copy self
+  :repeat(entry) = trial.enter(request) else return none
+  number = try entry.words().list()[1].to_int()
+  if request is :haul(_, _) { return none }
+  if request is :slip(_) {
+    return if number == @slips.size { none } else { :slip(number, @slips.size) }
+  }
+
+  replaced = @amendments[number - 1].revised
+    .map(one => one.name.haul)
+    .filter(haul => @amendments[number..].any(later => later.revises(haul)))
+  if replaced.is_empty() { return none }
+  latest = replaced.sorted().map(haul => "{haul}.{@hauls[haul - 1].versions.size}").join(", ")
+  :amendment(number, latest, request is :share(_, _, _))
+}
+
+fn Amendment.revises(self, haul: Int) -> Bool { @revised.any(one => one.name.haul == haul) }
 
 // What an amendment prints with --preview, which is nothing if it's refused.
 pub fn Trip.preview(self, request: Request) -> Text {
