@@ -52,7 +52,8 @@
 - An amendment has to change each haul that it names, and can't take a weight below 0 at any step.
   A species that it brings to 0 kg is no longer listed in that haul.
 - An entry that's the same as an earlier one is confirmed under its first number, and not added.
-  That doesn't bring back a slip or a version that has since been replaced.
+  It warns only if it's a slip that has been corrected, or an amendment that made a version which
+  has been replaced. So a haul never warns, nor does a share whose slip alone has been corrected.
 - `new` can be repeated with the same tolerance until the logbook has a haul.
 - The time of an entry comes from the laptop's clock. It's shown in UTC, and decides nothing.
 - A log that has fewer entries than logbook.count says is refused by every command, and left as it

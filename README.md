@@ -57,6 +57,10 @@ the same figures are enough. **There's a limit:** earlier releases didn't save a
 changes, so theirs are matched by their figures alone, and a `--move` can be taken for a repeat of
 two `--set`s. Give another reason to get past that.
 
+A repeat doesn't bring back figures that have since been replaced. It then warns on standard error,
+as does its preview, with the latest version of each such haul and how to make the change anew. A
+slip that's entered again after it was corrected warns too, and names the slip in force.
+
 `show` lists each haul's latest version. `history` lists every version of one haul, or of all of
 them, with who changed what, when and why. A slip that was mistyped is corrected in the open too:
 
@@ -153,7 +157,8 @@ What `confirmed` means:
   already. It's confirmed only after the write-ahead log has reported it safely on disk.
 - A repeat is confirmed only if the logbook holds an entry with the same words and figures, under
   the number that's given. **It may have been replaced since,** so `already in the logbook` doesn't
-  mean that its figures are the ones in force.
+  mean that its figures are the ones in force. What has replaced it is worked out exactly, but
+  printing that as a warning is only tested.
 - Once an `amend` has added its amendment, running the very same command again never adds a second,
   whatever has been entered since. That goes for shares and for numbers alone too.
 - Reading the saved entries back, in order, gives the very logbook that accepted them.
@@ -176,7 +181,7 @@ that its write had no effect.
 - That a preview's lines, or its refusal, are those of the command that then saves it.
 - Reading the command line, and all that's printed. Random trips, with repeats, shares, previews,
   numbers alone, corrected slips and several tolerances, are compared with a plain model, as are
-  their `show`, `check` and `history`.
+  their warnings, `show`, `check` and `history`.
 - That case, spacing and invisible characters don't make one species into two. A misspelling does,
   and so does a look-alike letter from another alphabet.
 

@@ -6,7 +6,7 @@ import io
 import system
 import chain/draft { DraftError }
 import chain/entries { Amendment, Change, Entry, Event }
-import chain/journal { StorageError }
+import chain/journal { Receipt, StorageError }
 import chain/logbook { Logbook, Refusal, holds, keeps_hauls }
 import chain/share
 import reconcile/shares { CannotShare }
@@ -22,7 +22,7 @@ const disagrees: u8 = 1
 const storage_failed: u8 = 3
 const output_lost: u8 = 4
 
-data Outcome { output: Text, exit_code: u8 = 0 }
+data Outcome { output: Text, warning: Text? = none, exit_code: u8 = 0 }
 
 // Whatever commands are added, their entries only reach the log by way of the journal's checks.
 claim never uses journal.append except [journal.create, journal.record]
@@ -89,22 +89,26 @@ fn run(folder: Path, command: Command) -> Outcome {
       and journal.note_count never called
   }
 
-  output = match command {
+  match command {
     :new(options) => {
       journal.create(folder, options.tolerance)
-      report.started(options.tolerance)
+      Outcome { output: report.started(options.tolerance) }
     }
-    :haul(options) => report.confirmation(journal.record(folder, _ => :haul(options.haul())))
-    :slip(options) => report.confirmation(journal.record(folder, _ => :slip(options.slip())))
+    :haul(options) => confirm(journal.record(folder, _ => :haul(options.haul())))
+    :slip(options) => confirm(journal.record(folder, _ => :slip(options.slip())))
     :amend(options) if options.preview => preview(journal.read(folder), options)
-    :amend(options) =>
-      report.confirmation(journal.record(folder, book => :amendment(amendment(book, options))))
-    :check => return check_logbook(journal.read(folder))
-    :show => report.hauls(journal.read(folder))
-    :history(haul) => history.describe(journal.read(folder), haul)
+    :amend(options) => confirm(journal.record(folder, book => :amendment(amendment(book, options))))
+    :check => check_logbook(journal.read(folder))
+    :show => Outcome { output: report.hauls(journal.read(folder)) }
+    :history(haul) => Outcome { output: history.describe(journal.read(folder), haul) }
   }
+}
 
-  Outcome { output }
+fn confirm(receipt: Receipt) -> Outcome {
+  Outcome {
+    output: report.confirmation(receipt),
+    warning: receipt.replacement.map(by => report.replaced(receipt.event, receipt.number, by)),
+  }
 }
 
 fn amendment(book: Logbook, options: AmendOptions) -> Amendment {
@@ -182,7 +186,7 @@ pub fn is_amended_once(
 }
 
 // Takes the steps that `journal.record` does, but adds the amendment only to a copy in memory.
-fn preview(book: Logbook, options: AmendOptions) -> Text {
+fn preview(book: Logbook, options: AmendOptions) -> Outcome {
   claim before amendment(of, given) { identical(of, book) and identical(given, options) }
 
   // It shows the amendment that was drafted, once the rules have accepted it into this logbook.
@@ -209,11 +213,16 @@ fn preview(book: Logbook, options: AmendOptions) -> Text {
 
   drafted = amendment(book, options)
   event = Event.amendment(drafted)
-  if book.number_of(event) is some(number) { return report.preview_of_repeat(number) }
+  if book.number_of(event) is some(number) {
+    return Outcome {
+      output: report.preview_of_repeat(number),
+      warning: book.replacement(event, number).map(by => report.replaced(event, number, by)),
+    }
+  }
 
   var trial = copy book
   _ = trial.add(Entry { recorded_at: Moment.epoch(), event })  // The time decides nothing.
-  report.preview(book, drafted)
+  Outcome { output: report.preview(book, drafted) }
 }
 
 fn check_logbook(book: Logbook) -> Outcome {
@@ -255,6 +264,9 @@ fn main() -> u8 {
       StorageError(problem) => complain(storage_failed, storage_message(problem))
     }
   }
+
+  // A log's line would be cut short, and this one may name every haul.
+  if outcome.warning is some(warning) { io.print_error("haulbook: warning: {warning}") }
 
   io.write_stdout(outcome.output) catch e {
     return complain(output_lost, "the command was carried out, but its output was lost: {e}")

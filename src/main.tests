@@ -349,7 +349,10 @@ test "a preview lists what would change in haul order, and then knows the repeat
 
     expect ok(command) == "confirmed: amendment 1 (2.2 replaces 2.1, 1.2 replaces 1.1)\n"
     _ = ok("{amend} --move 1.2 2.2 cod=1")
-    expect previewed(command) == CommandResult { stdout: "preview: already amendment 1\n" }
+    expect previewed(command) == CommandResult {
+      stdout: "preview: already amendment 1\n",
+      stderr: replaced_warning(1, "1.3, 2.3"),
+    }
   })
 }
 
@@ -585,17 +588,23 @@ test "a share that's run again is a repeat, even after later amendments and slip
   command = each(sharing, "{weighed} --share 1 --off-slip hadock")
   before_sharing(() => {
     _ = ok(command)
-    for later in [
-      "show",
-      "{amend} --move 1.2 2.2 cod=5",
-      "slip --buyer Quay cod=900 haddock=200 ling=40 --replaces 1 --by office --reason typo",
-      "{weighed} --share 2 --off-slip hadock",
+    for (later, latest) in [
+      ("show", ""),
+      ("{amend} --move 1.2 2.2 cod=5", "1.3, 2.3"),
+      (
+        "slip --buyer Quay cod=900 haddock=200 ling=40 --replaces 1 --by office --reason typo",
+        "1.3, 2.3",
+      ),
+      ("{weighed} --share 2 --off-slip hadock", "1.4, 2.4, 3.3"),
     ] {
       _ = ok(later)
       power_loss()
       before = ok("history")
-      expect previewed(command) == CommandResult { stdout: "preview: already amendment 1\n" }
-      expect ok(command) == "{all_three}, which was already in the logbook\n"
+      stderr = if latest == "" { "" } else { replaced_warning(1, latest, is_share: true) }
+      expect previewed(command)
+        == CommandResult { stdout: "preview: already amendment 1\n", stderr }
+      expect run_command("trip {command}")
+        == CommandResult { stdout: "{all_three}, which was already in the logbook\n", stderr }
       expect ok("history") == before
     }
   })
@@ -706,8 +715,21 @@ test "a command with numbers alone is a repeat when it's run again, whatever cam
       _ = ok(later)
       power_loss()
       before = ok("history")
-      expect previewed(command) == CommandResult { stdout: "preview: already amendment 2\n" }
-      expect ok(command) == "{confirmed}, which was already in the logbook\n"
+
+      // Each later amendment revises both hauls, so it replaces all that this one made.
+      latest = latest_versions()
+        .map(haul => Text(haul.cut(' ').0))
+        .filter(version => confirmed.contains("replaces {version.cut('.').0}."))
+      stderr = if later == "show" {
+        ""
+      } else {
+        replaced_warning(2, latest.join(", "), is_share: command.contains("--share"))
+      }
+
+      expect previewed(command)
+        == CommandResult { stdout: "preview: already amendment 2\n", stderr }
+      expect run_command("trip {command}")
+        == CommandResult { stdout: "{confirmed}, which was already in the logbook\n", stderr }
       expect ok("history") == before
     }
   })
@@ -733,7 +755,8 @@ test "a repeat may be in either form, and a second box needs other words or its 
       expect ok(another).starts_with("confirmed: amendment {index + 3} (1.{index + 4} replaces ")
     }
 
-    expect ok("{mislabeled} --move 1 2 cod=10") == repeat
+    expect run_command("trip {mislabeled} --move 1 2 cod=10")
+      == CommandResult { stdout: repeat, stderr: replaced_warning(2, "1.9, 2.8") }
     expect ok("show").contains("cod=9 haddock=60")
   })
 }

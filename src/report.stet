@@ -1,9 +1,9 @@
 // What the commands print.
 import unicode
 import chain/draft { DraftError, changed_species }
-import chain/entries { Amendment, Revision, Slip, Tow }
+import chain/entries { Amendment, Event, Revision, Slip, Tow }
 import chain/journal { Receipt }
-import chain/logbook { Chain, Logbook, Refusal }
+import chain/logbook { Chain, Logbook, Refusal, Replacement }
 import reconcile/shares { CannotShare, Obstacle }
 import reconcile/tolerance { Comparison, Percent, compare }
 import reconcile/weights { Weights, species_in, total_of, weight_of }
@@ -35,6 +35,24 @@ pub fn preview(book: Logbook, amendment: Amendment) -> Text {
 }
 
 pub fn preview_of_repeat(number: Int) -> Text { "preview: already amendment {number}\n" }
+
+// The warning for a repeat whose figures are no longer those in force.
+pub fn replaced(event: Event, number: Int, replacement: Replacement) -> Text {
+  "nothing changes, and " + match replacement {
+    :slip(in_force) => "slip {number} has since been replaced; "
+      + "slip {in_force} is in force, so to correct it, give --replaces {in_force}"
+    :versions(latest) => "what amendment {number} made has since been replaced "
+      + "(now at {latest.map(version => "{version}").join(", ")}); {how_to_amend_anew(event)}"
+  }
+}
+
+fn how_to_amend_anew(event: Event) -> Str {
+  if event is :amendment(amendment) and amendment.share is not none {
+    "to share anew, give another reason, the slip in force, and any hauls' latest versions"
+  } else {
+    "to make the change anew, give the latest versions in full, or numbers alone and another reason"
+  }
+}
 
 pub fn refusal(reason: Refusal) -> Text {
   match reason {

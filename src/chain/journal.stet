@@ -9,7 +9,7 @@ import io
 import reconcile/tolerance { Percent }
 import server/wal
 import ./entries { Entry, Event }
-import ./logbook { Logbook, Refusal, holds }
+import ./logbook { Logbook, Refusal, Replacement, holds }
 
 const log_name = "logbook"
 
@@ -29,6 +29,7 @@ pub type Receipt {
   pub readonly event: Event,
   pub readonly number: Int,
   pub readonly is_repeat: Bool,
+  pub readonly replacement: Replacement? = none,  // what has taken a repeat's place since
 }
 
 // A log that's open for writing, and the logbook that its records gave, if it has any.
@@ -93,10 +94,13 @@ pub fn record<E>(folder: Path, prepare: fn(Logbook) -> Event fails E) -> Receipt
       and number == result.number
   }
 
-  // A repeat only gets a receipt if the logbook that's on disk has it under that number.
+  // A repeat only gets a receipt if the logbook that's on disk has it under that number. The
+  // receipt says what has replaced it there.
   claim if succeeds and result.is_repeat {
     any open returned opened {
-      opened.book is some(book) and holds(book, result.event, result.number)
+      opened.book is some(book)
+        and holds(book, result.event, result.number)
+        and result.replacement == book.replacement(result.event, result.number)
     }
   }
 
@@ -123,7 +127,7 @@ pub fn record<E>(folder: Path, prepare: fn(Logbook) -> Event fails E) -> Receipt
   event = prepare(book)
   if book.number_of(event) is some(number) {
     note_count(folder, count)
-    return Receipt { event, number, is_repeat: true }
+    return Receipt { event, number, is_repeat: true, replacement: book.replacement(event, number) }
   }
 
   entry = Entry { recorded_at: Clock.now(), event }

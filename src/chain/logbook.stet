@@ -3,7 +3,7 @@ pub module
 
 import reconcile/tolerance { Comparison, Percent, all_agree, disagreements }
 import reconcile/weights { Weights }
-import ./entries { Amendment, Entry, Event, Haul, Revision, Revisions, Slip }
+import ./entries { Amendment, Entry, Event, Haul, Revision, Revisions, Slip, Version }
 
 // A haul and its versions. Version 1 is the entry made at sea, and revisions[0] is version 2.
 pub data Chain { at_sea: Haul, recorded_at: Moment, revisions: List<Revision> = [] }
@@ -163,6 +163,50 @@ pub fn Logbook.number_of(self, event: Event) -> Int? {
   }
 
   (try index) + 1
+}
+
+// What has taken the place of a slip, or of versions that an amendment made.
+pub type Replacement = slip(in_force: Int) | versions(latest: List<Version>)
+
+// Returns none if all that this entry made is still in force. A haul made at sea always stands.
+pub fn Logbook.replacement(self, event: Event, number: Int) -> Replacement? {
+  claim if result is some(:versions(latest)) { not latest.is_empty() }
+  claim match event {
+    :start(_) | :haul(_) => result is none
+    :slip(_) => if number < @slips.size { result == :slip(@slips.size) } else { result is none }
+    :amendment(amendment) => every version: Version {
+      (result is some(:versions(latest)) and latest.has(version))
+        == supersedes(version, amendment, @hauls)
+    }
+  }
+
+  match event {
+    :start(_) | :haul(_) => none
+    :slip(_) => if number < @slips.size { :slip(@slips.size) } else { none }
+    :amendment(amendment) => {
+      var latest = List<Version>()
+      for at, chain in @hauls {
+        invariant every version: Version {
+          latest.has(version) == (version.haul <= at and supersedes(version, amendment, @hauls))
+        }
+
+        revision = amendment.revisions.get(at + 1) else continue
+        if revision.replaces < chain.revisions.size {
+          latest.push(Version { haul: at + 1, number: chain.latest_version() })
+        }
+      }
+
+      if latest.is_empty() { none } else { :versions(latest) }
+    }
+  }
+}
+
+// Whether this is a haul's latest version, and came after one that the amendment gave it.
+pub spec fn supersedes(version: Version, amendment: Amendment, hauls: [Chain]) -> Bool {
+  1 <= version.haul <= hauls.size
+    and version.number == hauls[version.haul - 1].revisions.size + 1
+    and amendment.revisions.get(version.haul) is some(made)
+    and version.number > made.replaces + 1
 }
 
 // Adds an entry and returns its number among those of its kind, or fails with a Refusal.
