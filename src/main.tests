@@ -944,6 +944,17 @@ test "a repeat in another order is still known once other changes have replaced 
   })
 }
 
+fn with_older_log(base64: Str, entries: Int, scene: fn()) {
+  on_laptop(() => {
+    var log = codec.from_base64(base64) else panic("it's base64")
+    log.grow_to(4096, 0)
+    write_file("trip/logbook.0", log)
+    write_file("trip/logbook.1", "\n{"-".repeat(62)}\n")
+    write_file("trip/logbook.count", "{entries}\n")
+    scene()
+  })
+}
+
 // logbook.0 as the release before shares wrote it for `short_trip`, less the zeros that pad it.
 const log_before_shares = """
   CjIxODQyMTM0OTYgMSAKCjMwMDQ2ODc5MDEgMTUggq8uv0PB9GEZ6AMe5i3V1HpkBgoKMjgxMjk1NDYwNyA1MCCCry6/Q8Fv
@@ -956,12 +967,7 @@ const log_before_shares = """
 
 test "a logbook from before there were shares opens, knows its repeats and can be shared"
     with scenarios {
-  on_laptop(() => {
-    var log = codec.from_base64(log_before_shares) else panic("it's base64")
-    log.grow_to(4096, 0)
-    write_file("trip/logbook.0", log)
-    write_file("trip/logbook.1", "\n{"-".repeat(62)}\n")
-    write_file("trip/logbook.count", "5\n")
+  with_older_log(log_before_shares, 5, () => {
     expect ok("{amend} {reconciling}").ends_with("which was already in the logbook\n")
 
     // Its amendment didn't save its changes, so any that give its figures are taken for a repeat.
@@ -977,6 +983,42 @@ test "a logbook from before there were shares opens, knows its repeats and can b
       == "confirmed: amendment 2 (1.3 replaces 1.2, 2.3 replaces 2.2)\n"
     expect changes_in_history(2)
       == ["changed: cod 200 -> 170", "changed: cod 170 -> 340", "shared in proportion: cod"]
+  })
+}
+
+// The first release wrote this for a haul of "sea  bass=100" and a slip of "sea bass=100".
+const log_with_two_spaces = """
+  CjIxODQyMTM0OTYgMSAKCjM0OTYwNDkyOTUgMTUggq8uv0PB9GEZ6AMedw/jxHxkBgoKMzY0Mzc0OTY3OSA1MCCCry6/Q8Fv
+  WoInQbl8YklzZWEgIGJhc3MYZIT6QZ5IOr+izjpf4xYeANY0IjtkBhvQkGkDHgAYMDM4ZAYeth3jxHxkBgoKMjQ0MjA1OTY2
+  NSAxMzQggq8uv0PBJEKDeR5VPo/CYkhzZWEgYmFzcxhk4ERRdWF5Hrso48R8ZAYKCjIyNjY1MjcyNiA9MTkyCg==
+  """
+
+test "a species that the first release logged with two spaces can be put right" with scenarios {
+  with_older_log(log_with_two_spaces, 3, () => {
+    expect run_command("trip check").exit_code == 1
+    expect_refused("{amend} --set 1 'sea  bass=100'", "the changes leave haul 1 as it was")
+    expect_refused(
+      "{amend} --reclassify 1 'Sea  Bass=100' 'sea bass'",
+      "sea bass can't be reclassified as itself",
+    )
+
+    command = "{amend} --reclassify 1 'sea  bass=100' 'sea bass'"
+    expect ok(command) == "confirmed: amendment 1 (1.2 replaces 1.1)\n"
+    expect ok(command).ends_with("which was already in the logbook\n")
+    expect ok("check").ends_with("\nsea bass     100     100  90 to 110  agrees\n")
+    expect ok("history").contains("kg: sea  bass=100\n")
+  })
+}
+
+test "a slip may list two spellings that the logbook holds, but no species twice" with scenarios {
+  correction = "slip --buyer Quay --replaces 1 --by office --reason typo 'sea bass=0'"
+  with_older_log(log_with_two_spaces, 3, () => {
+    for twin in ["sea bass", "SEA  BASS", "sea   bass"] {
+      expect_invalid("{correction} '{twin}=100'", "a species is listed twice")
+    }
+
+    expect ok("{correction} 'sea  bass=100'") == "confirmed: slip 2\n"
+    expect run_command("trip check").exit_code == 0
   })
 }
 
