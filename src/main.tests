@@ -6,6 +6,8 @@ import server/scenarios {
   CommandResult, DiskFault, check_all_or_nothing, check_concurrent, checkpoint, power_loss,
   read_file, read_file_bytes, remove_file, set_disk_fault, run_command, write_file,
 }
+import chain/entries { Correction, Haul, Revision, Slip, Tow }
+import reconcile/weights { Species, Weights }
 import ./model
 import ./random_requests { next_request, next_request_with_numbers, next_request_with_shares }
 
@@ -1019,6 +1021,122 @@ test "a slip may list two spellings that the logbook holds, but no species twice
 
     expect ok("{correction} 'sea  bass=100'") == "confirmed: slip 2\n"
     expect run_command("trip check").exit_code == 0
+  })
+}
+
+// Ways to write one species. `kept` are those that a release may have saved, and the first is
+// today's. Each of `typed` is a name, and what the last release made of it.
+data Spellings { kept: List<Species>, typed: List<(Text, Species)> }
+
+const sea_bass = Spellings {
+  kept: ["sea bass", "sea  bass", "sea\u{A0}bass\u{200B}"],
+  typed: [
+    ("sea bass", "sea bass"),
+    ("sea  bass", "sea bass"),
+    ("sea\u{A0}bass\u{200B}", "sea bass"),
+    ("SEA  BASS", "sea bass"),
+    ("sea   bass", "sea bass"),
+  ],
+}
+
+type Place = nowhere | haul | replaced_version | replaced_slip | slip
+type Typed = Int where 0 <= it < 5
+
+// The ticket's rule for what a name means, where `places` has a place for each of `kept`.
+fn Spellings.meaning(self, typed: Str, places: [Place]) -> Species {
+  held = [0, 1, 2].filter(at => places[at] != :nowhere).map(at => @kept[at])
+  if held is [only] { only } else { held.first_where(name => name == typed) else @kept[0] }
+}
+
+// Some cod, and 50 kg of each spelling that's in this place.
+fn Spellings.weights(self, places: [Place], place: Place) -> Weights {
+  var weights: Weights = Map.of_pairs([("cod", 200)])
+  for at, name in @kept {
+    if places[at] == place { weights[name] = 50 }
+  }
+
+  weights
+}
+
+// Saves an entry as an older release did, with its species spelled just as they are here.
+fn save_older(event: Event) { _ = journal.record("trip", _ => event) }
+
+fn save_older_amendment(reason: Str, haul: Int, replaces: Int, weights: Weights) {
+  revisions = Map.of_pairs([(haul, Revision { replaces, weights })])
+  save_older(:amendment(Amendment { by: "Ann", reason, revisions }))
+}
+
+// Haul 2 has only cod, and the tolerance is wide.
+fn older_hauls(fish: Spellings, places: [Place]) {
+  start_logbook("100")
+  tow = Tow { gear_in: Moment.epoch(), gear_out: Moment.epoch() + 1h, latitude: 0, longitude: 0 }
+  save_older(:haul(Haul { tow, weights: fish.weights(places, :haul) }))
+  _ = ok("haul {second_tow} cod=100")
+}
+
+// Goes on to two slips and two amendments, which leave haul 1 as it was at sea.
+fn older_trip(fish: Spellings, places: [Place]) {
+  older_hauls(fish, places)
+  save_older(:slip(Slip { buyer: "Quay", landed: fish.weights(places, :replaced_slip) }))
+  correction = Correction { replaces: 1, by: "Ann", reason: "typo" }
+  save_older(:slip(Slip { buyer: "Quay", landed: fish.weights(places, :slip), correction }))
+  save_older_amendment("there", 1, 1, fish.weights(places, :replaced_version))
+  save_older_amendment("back", 1, 2, fish.weights(places, :haul))
+}
+
+// Runs a command that adds an entry, and then again. Returns the logbook that it made.
+fn entered_once(command: Str) -> Logbook {
+  confirmed = ok(command).trim_end()
+  expect ok(command) == "{confirmed}, which was already in the logbook\n"
+  journal.read("trip")
+}
+
+test "in every command, a name means the spelling that any entry holds" (
+  places: [Place; 3],
+  which: Typed,
+) with scenarios {
+  fish = sea_bass
+  name = fish.typed[which].0
+  meant = fish.meaning(name, places)
+  on_laptop(() => {
+    older_hauls(fish, places)
+    at_sea = places.map(place => if place == :haul { place } else { :nowhere })
+    expect entered_once("haul {third_tow} '{name}=7'").hauls[2].at_sea.weights
+      == Map.of_pairs([(fish.meaning(name, at_sea), 7)])
+  })
+
+  on_laptop(() => {
+    older_trip(fish, places)
+    book = entered_once("slip --buyer Quay '{name}=7' --replaces 2 --by Ann --reason typo")
+    expect book.slips[2].slip.landed == Map.of_pairs([(meant, 7)])
+  })
+
+  on_laptop(() => {
+    older_trip(fish, places)
+    others = fish.kept.filter(other => fish.meaning(other, places) != meant)
+    command = "{amend} --set 2 '{name}=20' --move 2 1 '{name}=5' --reclassify 2 '{name}=4' cod "
+      + "--reclassify 2 cod=1 '{name}' --share 2 --off-slip '{name}' "
+      + others.map(other => "--off-slip '{other}'").join(" ")
+    expect previewed(command).stdout.ends_with("cod 100 -> 103, {meant} 0 -> 12\n")
+    expect entered_once(command).latest_weights()[1] == Map.of_pairs([("cod", 103), (meant, 12)])
+  })
+}
+
+test "a command that the last release carried out is still its repeat, whatever it means today" (
+  places: [Place; 3],
+  which: Typed,
+) with scenarios {
+  fish = sea_bass
+  (name, saved) = fish.typed[which]
+  on_laptop(() => {
+    older_trip(fish, places)
+    save_older_amendment("the scales", 2, 1, Map.of_pairs([("cod", 95), (saved, 5)]))
+    for haul in ["2", "2.1"] {
+      command = "{amend} --reclassify {haul} cod=5 '{name}'"
+      expect previewed(command) == CommandResult { stdout: "preview: already amendment 3\n" }
+      expect ok(command)
+        == "confirmed: amendment 3 (2.2 replaces 2.1), which was already in the logbook\n"
+    }
   })
 }
 
