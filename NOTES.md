@@ -26,6 +26,9 @@
 11. A change that I have never given is made or refused, and never confirmed as a repeat. The
     exceptions are a command with every version in full, and an amendment that was saved without
     its changes. Both are matched by their figures.
+12. Running a command again never counts it twice, even if an earlier release first ran it.
+13. A logbook from an earlier release still opens, and shows what it did. Nothing recorded is
+    respelled or merged.
 
 ## Other rules
 - A tolerance is from 0 to 100, with up to two decimal places. A position has up to six.
@@ -37,7 +40,11 @@
   nothing, put it on the slip at 0 kg.
 - A species is any name without `=` or a control character. It's kept in lower case (`ß` as `ss`),
   with single spaces and no invisible characters, so `SEA  BASS` and `sea bass` are the same. It
-  can't be listed twice in one haul or slip.
+  can't be listed twice in one haul or slip, though two spellings that an older logbook holds can
+  both be listed, if each is typed exactly.
+- A logbook holds a spelling if any version of a haul or any slip lists it, even at 0 kg or after
+  it has been replaced. "Typed exactly" means character for character, so case counts.
+- A name with nothing visible is a mistake on the command line, even if the first release logged it.
 - A buyer, an author or a reason needs more than spaces, control characters and invisible ones.
 - The gear has to come out after it went in. Hauls may overlap, as lines and pots do, may be entered
   in any order, and may have caught nothing.

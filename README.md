@@ -94,6 +94,20 @@ Add `--preview` to any `amend` to look before you save. In place of the first am
 Logbooks from earlier releases open as they did. But once this release has saved any amendment in a
 logbook, earlier ones can't open it, so update every computer that reads it.
 
+## Species' names
+Case, spacing and invisible characters don't matter in a species' name. Today's spelling is in lower
+case, with single spaces.
+
+An earlier release may have saved another spelling, such as `sea  bass` with two spaces. In every
+command, a name means the species that any entry of the logbook holds, under any spelling of it. If
+the logbook holds several spellings, one that's typed exactly means that one, and anything else gets
+today's spelling. Nothing recorded is respelled or merged, so use an amendment to join them:
+
+    haulbook trip-0 amend --by Ann --reason "One species" --reclassify 1 "sea  bass=100" "sea bass"
+
+An `amend` that would repeat an earlier release's amendment, with its names read as they were
+before this rule, is still taken for that repeat. Otherwise a rerun could count twice.
+
 ## After a power cut
 An entry is on disk before `confirmed` is printed. If you didn't see that word, run the same command
 again, and the entry is counted once. To back up a trip, copy its whole folder while no command is
@@ -104,9 +118,9 @@ command line, 3 if the logbook can't be read or saved, and 4 if the output could
 
 ## What's proved
 The proofs begin once the command line has been turned into a haul, a slip, a list of changes or a
-share's options, and end before anything is printed. They stop at the write-ahead log, which is the
-library that writes the files, and cover one command at a time. They don't say that a command never
-panics.
+share's options, and its species have been looked up in the logbook. They end before anything is
+printed. They stop at the write-ahead log, which is the library that writes the files, and cover one
+command at a time. They don't say that a command never panics.
 
 Which new entries are accepted:
 - A haul is accepted exactly when there's no slip yet, and no other haul has its times and position.
@@ -160,7 +174,8 @@ What `confirmed` means:
   mean that its figures are the ones in force. What has replaced it is worked out exactly, but
   printing that as a warning is only tested.
 - Once an `amend` has added its amendment, running the very same command again never adds a second,
-  whatever has been entered since. That goes for shares and for numbers alone too.
+  whatever has been entered since. That goes for shares and for numbers alone too. It takes the
+  command's names to mean the same species both times, which is only tested.
 - Reading the saved entries back, in order, gives the very logbook that accepted them.
 - `new` succeeds only if it has started a log with your tolerance, or found one that has it.
 
@@ -184,6 +199,8 @@ that its write had no effect.
   their warnings, `show`, `check` and `history`.
 - That case, spacing and invisible characters don't make one species into two. A misspelling does,
   and so does a look-alike letter from another alphabet.
+- Which spelling a name means in an older logbook, and that a command which an earlier release
+  carried out isn't counted again.
 
 ## What's checked at run time
 Each command reads the whole log, tests its checksums and puts every entry through the rules again.

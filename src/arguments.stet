@@ -96,13 +96,13 @@ pub ChangeOption is cli.Cli {
   set as "--set VERSION WEIGHT"
 }
 
-pub fn HaulOptions.haul(self) -> Haul {
+pub fn HaulOptions.haul(self, weights: Weights) -> Haul {
   tow = Tow { gear_in: @gear_in, gear_out: @gear_out, latitude: @latitude, longitude: @longitude }
-  Haul { tow, weights: by_species(@weights) }
+  Haul { tow, weights }
 }
 
-pub fn SlipOptions.slip(self) -> Slip {
-  Slip { buyer: @buyer, landed: by_species(@weights), correction: @correction() }
+pub fn SlipOptions.slip(self, landed: Weights) -> Slip {
+  Slip { buyer: @buyer, landed, correction: @correction() }
 }
 
 fn SlipOptions.correction(self) -> Correction? {
@@ -118,6 +118,20 @@ pub fn AmendOptions.share_request(self, changes: [Change]) -> share.Request? {
     changes,
     kept: @keep,
     off_slip: @off_slip.map(name => name.species),
+  }
+}
+
+// Gives each name the species that `spell` makes of it as it was typed.
+pub fn AmendOptions.respelled(self, spell: fn(Str) -> Species) -> AmendOptions {
+  AmendOptions {
+    ..self,
+    changes: @changes.map(option => match option {
+      :move(source, target, weight) => ChangeOption.move(source, target, weight.respelled(spell))
+      :reclassify(name, weight, right) =>
+        :reclassify(name, weight.respelled(spell), right.respelled(spell))
+      :set(name, weight) => :set(name, weight.respelled(spell))
+    }),
+    off_slip: @off_slip.map(name => name.respelled(spell)),
   }
 }
 
@@ -148,7 +162,13 @@ pub Name is FromText {
   }
 }
 
-pub data SpeciesName { species: Species }
+// `species` is today's spelling, until the logbook has said what the name means (see
+// spelling.stet).
+pub data SpeciesName { typed: Text, species: Species }
+
+fn SpeciesName.respelled(self, spell: fn(Str) -> Species) -> SpeciesName {
+  SpeciesName { ..self, species: spell(@typed) }
+}
 
 pub SpeciesName is Shown {
   fn text(self) -> Text { @species }
@@ -157,14 +177,20 @@ pub SpeciesName is Shown {
 pub SpeciesName is FromText {
   misfit = "must be a species, as in haddock"
 
-  fn read(text: Str) -> SpeciesName? { SpeciesName { species: try read_species(text) } }
+  fn read(text: Str) -> SpeciesName? {
+    SpeciesName { typed: text, species: try read_species(text) }
+  }
 }
 
 // If it's left out, cli takes the next word for it, even an option such as --preview.
 pub type NewSpecies = SpeciesName
   where not it.species.starts_with("-"), "needs a new species, which can't begin with -"
 
-pub data Weight { species: Species, kg: Kg }
+pub data Weight { typed: Text, species: Species, kg: Kg }
+
+fn Weight.respelled(self, spell: fn(Str) -> Species) -> Weight {
+  Weight { ..self, species: spell(@typed) }
+}
 
 pub Weight is Shown {
   fn text(self) -> Text { "{@species}={@kg}" }
@@ -175,20 +201,29 @@ pub Weight is FromText {
 
   fn read(text: Str) -> Weight? {
     (name, digits) = text.cut('=')
-    Weight { species: try read_species(name), kg: try Kg.of(try (try digits).parse_digits(10)) }
+    kg = try Kg.of(try (try digits).parse_digits(10))
+    Weight { typed: name, species: try read_species(name), kg }
   }
+}
+
+fn read_species(name: Str) -> Species? {
+  if name.chars.any(c => c == '=' or c.is_unsafe_to_print()) { return none }
+  Species.of(todays_spelling(name))
 }
 
 // "SEA BASS" on a slip has to meet "Sea bass" in a haul, whatever spaces or invisible characters
 // were pasted with it. So a species is kept in one spelling.
-fn read_species(name: Str) -> Species? {
-  if name.chars.any(c => c == '=' or c.is_unsafe_to_print()) { return none }
+pub fn todays_spelling(name: Str) -> Text {
   visible = unicode.split_where(name, c => unicode.is_default_ignorable(c)).join("")
-  Species.of(unicode.name_key(unicode.words(visible).join(" ")))
+  unicode.name_key(unicode.words(visible).join(" "))
 }
 
-fn by_species(weights: [Weight]) -> Weights {
-  Map.of(weights, weight => (weight.species, weight.kg))
-}
+// Every release has saved names as `name_key` leaves them. One that's typed like that may be a
+// species of its own in an older logbook, so it's tested again once the logbook has been read.
+fn names_each_once(weights: [Weight]) -> Bool {
+  names = weights.map(weight => {
+    if unicode.name_key(weight.typed) == weight.typed { weight.typed } else { weight.species }
+  })
 
-fn names_each_once(weights: [Weight]) -> Bool { by_species(weights).size == weights.size }
+  Set.of(names).size == weights.size
+}

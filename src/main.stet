@@ -16,6 +16,7 @@ import ./arguments { AmendOptions, Arguments, Command }
 import ./history
 import ./naming
 import ./report
+import ./spelling { ListedTwice }
 
 const refused: u8 = 1
 const disagrees: u8 = 1
@@ -40,18 +41,32 @@ claim never uses files except [
   journal.note_count,
 ]
 
-// An amendment has to have been drafted from the logbook that's on disk.
+// Names have to have been looked up in the logbook that's on disk, and an amendment drafted from
+// it.
 spec fn is_asked_for(command: Command, event: Event) -> Bool {
   match command {
     :new(options) => event == :start(options.tolerance)
-    :haul(options) => event == :haul(options.haul())
-    :slip(options) => event == :slip(options.slip())
+    :haul(options) => last spelling.haul(book, given) returned meant
+      and event == :haul(meant)
+      and given == options
+      and journal.was_opened(book)
+    :slip(options) => last spelling.slip(book, given) returned meant
+      and event == :slip(meant)
+      and given == options
+      and journal.was_opened(book)
     :amend(options) => last amendment(book, given) returned drafted
       and identical(Event.amendment(drafted), event)
-      and given == options
+      and was_looked_up(given, options, book)
       and journal.was_opened(book)
     :check | :show | :history(_) => false
   }
+}
+
+spec fn was_looked_up(given: AmendOptions, options: AmendOptions, book: Logbook) -> Bool {
+  last spelling.amend_options(of, typed) returned meant
+    and identical(of, book)
+    and identical(typed, options)
+    and identical(meant, given)
 }
 
 // By the time that this returns, any entry is on disk.
@@ -77,7 +92,7 @@ fn run(folder: Path, command: Command) -> Outcome {
   // A preview is of the logbook that was read, and takes none of the steps that change a file.
   claim before preview(previewed, given) {
     command is :amend(options)
-      and identical(given, options)
+      and was_looked_up(given, options, previewed)
       and last journal.read returned book
       and identical(book, previewed)
   }
@@ -94,10 +109,15 @@ fn run(folder: Path, command: Command) -> Outcome {
       journal.create(folder, options.tolerance)
       Outcome { output: report.started(options.tolerance) }
     }
-    :haul(options) => confirm(journal.record(folder, _ => :haul(options.haul())))
-    :slip(options) => confirm(journal.record(folder, _ => :slip(options.slip())))
-    :amend(options) if options.preview => preview(journal.read(folder), options)
-    :amend(options) => confirm(journal.record(folder, book => :amendment(amendment(book, options))))
+    :haul(options) => confirm(journal.record(folder, book => :haul(spelling.haul(book, options))))
+    :slip(options) => confirm(journal.record(folder, book => :slip(spelling.slip(book, options))))
+    :amend(options) if options.preview => {
+      book = journal.read(folder)
+      preview(book, spelling.amend_options(book, options))
+    }
+    :amend(options) => confirm(journal.record(folder, book => {
+      :amendment(amendment(book, spelling.amend_options(book, options)))
+    }))
     :check => check_logbook(journal.read(folder))
     :show => Outcome { output: report.hauls(journal.read(folder)) }
     :history(haul) => Outcome { output: history.describe(journal.read(folder), haul) }
@@ -261,6 +281,7 @@ fn main() -> u8 {
       Refusal(reason) => complain(refused, "refused: {report.refusal(reason)}")
       DraftError(problem) => complain(refused, "refused: {report.draft_error(problem)}")
       CannotShare(problem) => complain(refused, "refused: {report.cannot_share(problem)}")
+      ListedTwice(_) => cli.report(cli.invalid("haulbook", "a species is listed twice"))
       StorageError(problem) => complain(storage_failed, storage_message(problem))
     }
   }

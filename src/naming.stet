@@ -44,14 +44,38 @@ pub fn changes_in_full(book: Logbook, options: AmendOptions) -> List<Change> {
       }
     }
 
-    earlier = logged.amendment
-    if not names.all(name => replaces(earlier, name)) { continue }
-    again = options.changes.map(option => in_full(option, book, earlier.revisions))
-    prove are_in_full(again, options, book, earlier)
-    if repeats(book, earlier, options, again) { return again }
+    if as_rerun(book, logged.amendment, options, names) is some(again) { return again }
   }
 
   options.changes.map(option => in_full(option, book, Map()))
+}
+
+// Whether the command is a rerun of an amendment from a release that didn't save its changes.
+pub fn reruns_older_amendment(book: Logbook, options: AmendOptions) -> Bool {
+  names = options.changes.flat_map(option => option.names())
+  book.amendments.any(logged => {
+    logged.amendment.given is none and as_rerun(book, logged.amendment, options, names) is not none
+  })
+}
+
+// The command's changes with every version in full, if it's a rerun of this amendment. `names` are
+// all that its changes have.
+fn as_rerun(
+  book: Logbook,
+  earlier: Amendment,
+  options: AmendOptions,
+  names: [Name],
+) -> List<Change>? {
+  proved require names == options.changes.flat_map(option => option.names())
+  claim if result is some(again) { is_rerun(earlier, book, options, again) }
+  claim every changes: List<Change> {
+    if is_rerun(earlier, book, options, changes) { result is not none }
+  }
+
+  if not names.all(name => replaces(earlier, name)) { return none }
+  again = options.changes.map(option => in_full(option, book, earlier.revisions))
+  prove are_in_full(again, options, book, earlier)
+  if repeats(book, earlier, options, again) { again } else { none }
 }
 
 // Whether an amendment replaced a version that this name could stand for.

@@ -1,0 +1,68 @@
+// Works out which species a typed name means.
+//
+// An older release may have saved a species in a spelling that isn't today's, or in several.
+// Nothing recorded is respelled or merged, so it's the names that are typed which have to meet it.
+import chain/entries { Haul, Slip }
+import chain/logbook { Logbook }
+import reconcile/weights { Species, Weights }
+import ./arguments { AmendOptions, HaulOptions, SlipOptions, Weight, todays_spelling }
+import ./naming
+
+pub type ListedTwice {}
+
+// Every species that any entry holds, by today's spelling of it.
+type Spellings { held: Map<Text, List<Species>> }
+
+fn Spellings.new(book: Logbook) -> Spellings {
+  var found = Set<Species>()
+  for chain in book.hauls {
+    for species, _ in chain.at_sea.weights { found.add(species) }
+    for revision in chain.revisions {
+      for species, _ in revision.weights { found.add(species) }
+    }
+  }
+
+  for logged in book.slips {
+    for species, _ in logged.slip.landed { found.add(species) }
+  }
+
+  var held = Map<Text, List<Species>>()
+  for species in found {
+    held.get_or_insert(todays_spelling(species), []).push(species)
+  }
+
+  Spellings { held }
+}
+
+// A new entry only adds spellings that this has given, so a name never comes to mean another one.
+// That's what keeps a rerun from being taken for a new command.
+fn Spellings.meaning(self, typed: Str) -> Species {
+  today = todays_spelling(typed)
+  held = @held.get(today) else return today
+  if held is [only] { only } else { held.first_where(species => species == typed) else today }
+}
+
+pub fn haul(book: Logbook, options: HaulOptions) -> Haul {
+  options.haul(weights(book, options.weights))
+}
+
+pub fn slip(book: Logbook, options: SlipOptions) -> Slip {
+  options.slip(weights(book, options.weights))
+}
+
+fn weights(book: Logbook, listed: [Weight]) -> Weights {
+  spellings = Spellings.new(book)
+  meant = Map.of(listed, weight => (spellings.meaning(weight.typed), weight.kg))
+  if meant.size < listed.size { fail ListedTwice {} }
+  meant
+}
+
+// The same options, with the species that their names mean.
+pub fn amend_options(book: Logbook, options: AmendOptions) -> AmendOptions {
+  spellings = Spellings.new(book)
+  meant = options.respelled(typed => spellings.meaning(typed))
+
+  // If the last release carried this command out, it goes on meaning what it did then. Or else its
+  // rerun would be counted again, under another spelling.
+  if options != meant and naming.reruns_older_amendment(book, options) { options } else { meant }
+}
