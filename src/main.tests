@@ -1024,6 +1024,22 @@ test "a slip may list two spellings that the logbook holds, but no species twice
   })
 }
 
+test "a slip in Turkish capitals agrees with a haul in lower case" with scenarios {
+  on_laptop(() => {
+    start_logbook("10")
+    _ = ok("haul {first_tow} hamsi=100 sarıkanat=10")
+    expect_invalid("slip --buyer Quay sarıkanat=5 SARIKANAT=5", "a species is listed twice")
+    _ = ok("slip --buyer Quay HAMSİ=100 SARIKANAT=10")
+    expect ok("check") == """
+      slip 1, with a tolerance of 10%
+      species    logged  landed  allowed
+      hamsi         100     100  90 to 110  agrees
+      sarikanat      10      10  9 to 11    agrees
+
+      """
+  })
+}
+
 // Ways to write one species. `kept` are those that a release may have saved, and the first is
 // today's. Each of `typed` is a name, and what the last release made of it.
 data Spellings { kept: List<Species>, typed: List<(Text, Species)> }
