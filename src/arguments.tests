@@ -34,14 +34,40 @@ test "no kind or amount of space makes another species" {
   }
 }
 
+test "no letter's case makes another species" {
+  for c in chars_with("Cased") {
+    name = "x{c}x"
+    for other in [unicode.upper(name), unicode.lower(name)] {
+      expect_species(other, SpeciesName.read(name)?.species)
+    }
+  }
+}
+
+// The last two are İ with its dot as a mark, and what earlier releases saved for it.
+test "dotted or not, and whatever mark it has, i is one letter" {
+  for letter in ["I", "İ", "ı", "i", "I\u{307}", "i\u{307}"] {
+    expect_species("{letter}s{letter}{letter}", "isii")
+    for mark in chars_with("Mn") {
+      expect_species("{letter}{mark}", SpeciesName.read("i{mark}")?.species)
+    }
+  }
+}
+
 test "names that differ in what can be seen stay apart" {
-  for name in ["sea bass", "seabass", "sea-bass", "sébaste", "sebaste", "鱈", "треска"] {
+  for name in [
+    "sea bass", "seabass", "sea-bass", "sébaste", "sebaste", "鱈", "треска", "í", "ï", "iż",
+  ] {
     expect_species(name, name)
   }
 }
 
 test "a species can be named just as it's printed" (typed: Text) {
   if SpeciesName.read(typed) is some(name) { expect_species(name.species, name.species) }
+}
+
+test "what the first release saved for a name is a spelling of that name" (typed: Text) {
+  name = SpeciesName.read(typed) else return
+  expect todays_spelling(unicode.name_key(typed)) == name.species
 }
 
 // The author and the reason of an amendment, or none if they're turned away.

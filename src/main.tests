@@ -1040,6 +1040,38 @@ test "a slip in Turkish capitals agrees with a haul in lower case" with scenario
   })
 }
 
+// The last release wrote this for `turkish_trip`, and saved each of its fish in two spellings.
+const log_in_turkish = """
+  CjIxODQyMTM0OTYgMSAKCjQwNzc0MDQ4ODcgMTUggq8uv0PB9GEZ6AMe9EfjxHxkBgoKMjMyMTM3MzkwMiA1MCCCry6/Q8Fv
+  WoInQbl8ZkNjb2QYZEVoYW1zaRhkSnNhcsSxa2FuYXT7SoT6QZ5IOr+izjpf4xYeANY0IjtkBhvQkGkDHgAYMDM4ZAYefFbj
+  xHxkBgoKMjcwOTAyNjUwNiAxNDkggq8uv0PBJEKDeR5VPo/CZEdoYW1zacyHGGRJc2FyaWthbmF0+0rgRFF1YXkes2njxHxk
+  BgoKMTY1Nzc4MDUzMCAyMTgggq8uv0PBDtaE8VW/mLqmSd7gQ0Fubkp0aGUgc2NhbGVzYgGCJ0HommZDY29kGGRHaGFtc2nM
+  hxhkSXNhcmlrYW5hdPtKAR4NfuPEfGQGCgoyNTQ5MjQ5NDQwIDMxMyCCry6/Q8EO1oTxVb+YuqZJ3uBDQW5uSnRoZSBzY2Fs
+  ZXNiAYInQeiaZkNjb2QYX0doYW1zacyHGGlJc2FyaWthbmF0+0oCHrOT48R8ZAYKCjM1NDQ3OTA5NDkgPTQwOAo=
+  """
+
+const turkish_trip: List<Text> = [
+  "haul {first_tow} cod=100 hamsi=100 sarıkanat=10",
+  "slip --buyer Quay HAMSİ=100 SARIKANAT=10",
+  "{amend} --reclassify 1 hamsi=100 HAMSİ --reclassify 1 sarıkanat=10 SARIKANAT",
+  "{amend} --reclassify 1 cod=5 HAMSİ",
+]
+
+test "a Turkish logbook from the last release shows what it did, and knows each of its commands"
+    with scenarios {
+  with_older_log(log_in_turkish, 5, () => {
+    for command in turkish_trip {
+      expect run_command("trip {command}").stdout.ends_with("which was already in the logbook\n")
+    }
+
+    expect latest_versions() == ["1.3 cod=95 hamsi\u{307}=105 sarikanat=10"]
+    _ = ok("slip --buyer Quay HAMSİ=105 SARIKANAT=10 --replaces 1 --by Ann --reason spelling")
+    _ = ok("{amend} --reclassify 1 hamsi\u{307}=105 hamsi")
+    expect latest_versions() == ["1.4 cod=95 hamsi=105 sarikanat=10"]
+    expect run_command("trip check").exit_code == 0
+  })
+}
+
 // Ways to write one species. `kept` are those that a release may have saved, and the first is
 // today's. Each of `typed` is a name, and what the last release made of it.
 data Spellings { kept: List<Species>, typed: List<(Text, Species)> }
@@ -1052,6 +1084,17 @@ const sea_bass = Spellings {
     ("sea\u{A0}bass\u{200B}", "sea bass"),
     ("SEA  BASS", "sea bass"),
     ("sea   bass", "sea bass"),
+  ],
+}
+
+const sarikanat = Spellings {
+  kept: ["sarikanat", "sarıkanat", "sari\u{307}kanat"],
+  typed: [
+    ("SARIKANAT", "sarikanat"),
+    ("sarıkanat", "sarıkanat"),
+    ("sari\u{307}kanat", "sari\u{307}kanat"),
+    ("SARİKANAT", "sari\u{307}kanat"),
+    ("Sarıkanat", "sarıkanat"),
   ],
 }
 
@@ -1111,7 +1154,7 @@ test "in every command, a name means the spelling that any entry holds" (
   places: [Place; 3],
   which: Typed,
 ) with scenarios {
-  fish = sea_bass
+  fish = each(sea_bass, sarikanat)
   name = fish.typed[which].0
   meant = fish.meaning(name, places)
   on_laptop(() => {
@@ -1142,7 +1185,7 @@ test "a command that the last release carried out is still its repeat, whatever 
   places: [Place; 3],
   which: Typed,
 ) with scenarios {
-  fish = sea_bass
+  fish = each(sea_bass, sarikanat)
   (name, saved) = fish.typed[which]
   on_laptop(() => {
     older_trip(fish, places)
