@@ -96,14 +96,19 @@ logbook, earlier ones can't open it, so update every computer that reads it.
 
 ## Species' names
 Case, spacing and invisible characters don't matter in a species' name. Today's spelling is in lower
-case, with single spaces.
+case, with single spaces. `I`, `İ`, `ı` and `i` are one letter, kept as `i`, so `SARIKANAT` and
+`sarıkanat` are both `sarikanat`.
 
-An earlier release may have saved another spelling, such as `sea  bass` with two spaces. In every
-command, a name means the species that any entry of the logbook holds, under any spelling of it. If
-the logbook holds several spellings, one that's typed exactly means that one, and anything else gets
-today's spelling. Nothing recorded is respelled or merged, so use an amendment to join them:
+An earlier release may have saved another spelling, such as `sarıkanat`, or `sea  bass` with two
+spaces. In every command, a name means the species that any entry of the logbook holds, under any
+spelling of it. If the logbook holds several spellings, one that's typed exactly means that one, and
+anything else gets today's spelling. Nothing recorded is respelled or merged, so use an amendment to
+join them, and a corrected slip if the slip has the other spelling:
 
     haulbook trip-0 amend --by Ann --reason "One species" --reclassify 1 "sea  bass=100" "sea bass"
+
+Copy an older spelling from `show`. `HAMSİ` was saved with a second dot on its `i`, which is hard to
+see or to type.
 
 An `amend` that would repeat an earlier release's amendment, with its names read as they were
 before this rule, is still taken for that repeat. Otherwise a rerun could count twice.
@@ -197,8 +202,8 @@ that its write had no effect.
 - Reading the command line, and all that's printed. Random trips, with repeats, shares, previews,
   numbers alone, corrected slips and several tolerances, are compared with a plain model, as are
   their warnings, `show`, `check` and `history`.
-- That case, spacing and invisible characters don't make one species into two. A misspelling does,
-  and so does a look-alike letter from another alphabet.
+- That case, spacing, invisible characters and the Turkish `İ` and `ı` don't make one species into
+  two. A misspelling does, and so does a look-alike letter from another alphabet.
 - Which spelling a name means in an older logbook, and that a command which an earlier release
   carried out isn't counted again.
 

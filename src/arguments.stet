@@ -213,9 +213,27 @@ fn read_species(name: Str) -> Species? {
 
 // "SEA BASS" on a slip has to meet "Sea bass" in a haul, whatever spaces or invisible characters
 // were pasted with it. So a species is kept in one spelling.
-pub fn todays_spelling(name: Str) -> Text {
+pub fn todays_spelling(name: Str) -> Text { with_one_i(earlier_spelling(name)) }
+
+// What a name meant before names were looked up in the logbook. Reruns of the commands that were
+// given then depend on this, so it mustn't change.
+pub fn earlier_spelling(name: Str) -> Text {
   visible = unicode.split_where(name, c => unicode.is_default_ignorable(c)).join("")
   unicode.name_key(unicode.words(visible).join(" "))
+}
+
+// Turkish pairs I with ı and İ with i, and other languages pair I with i, so all four are kept as
+// i. In lower case, İ has become an i with a dot among its marks.
+fn with_one_i(lower_case: Str) -> Text {
+  var kept = "", is_on_i = false
+  for c in unicode.nfd(lower_case).chars {
+    if unicode.category(c) != :nonspacing_mark { is_on_i = c is 'i' | 'ı' }
+    if not (is_on_i and c == '\u{307}') {
+      kept.push_char(if c == 'ı' { 'i' } else { c })
+    }
+  }
+
+  unicode.nfc(kept)
 }
 
 // Every release has saved names as `name_key` leaves them. One that's typed like that may be a

@@ -2,10 +2,12 @@
 //
 // An older release may have saved a species in a spelling that isn't today's, or in several.
 // Nothing recorded is respelled or merged, so it's the names that are typed which have to meet it.
-import chain/entries { Haul, Slip }
+import chain/entries { Event, Haul, Slip }
 import chain/logbook { Logbook }
 import reconcile/weights { Species, Weights }
-import ./arguments { AmendOptions, HaulOptions, SlipOptions, Weight, todays_spelling }
+import ./arguments {
+  AmendOptions, HaulOptions, SlipOptions, Weight, earlier_spelling, todays_spelling,
+}
 import ./naming
 
 pub type ListedTwice {}
@@ -42,16 +44,28 @@ fn Spellings.meaning(self, typed: Str) -> Species {
   if held is [only] { only } else { held.first_where(species => species == typed) else today }
 }
 
+// What an earlier release made of a name, unless it's typed exactly as the species that it means.
+fn Spellings.earlier_meaning(self, typed: Str) -> Species {
+  meant = @meaning(typed)
+  if meant == typed { meant } else { earlier_spelling(typed) }
+}
+
 pub fn haul(book: Logbook, options: HaulOptions) -> Haul {
-  options.haul(weights(book, options.weights))
+  options.haul(weights(book, options.weights, caught => :haul(options.haul(caught))))
 }
 
 pub fn slip(book: Logbook, options: SlipOptions) -> Slip {
-  options.slip(weights(book, options.weights))
+  options.slip(weights(book, options.weights, landed => :slip(options.slip(landed))))
 }
 
-fn weights(book: Logbook, listed: [Weight]) -> Weights {
+// `entry` makes the haul or the slip that has these weights.
+fn weights(book: Logbook, listed: [Weight], entry: fn(Weights) -> Event) -> Weights {
   spellings = Spellings.new(book)
+
+  // If an earlier release saved this entry, it's still a repeat.
+  earlier = Map.of(listed, weight => (spellings.earlier_meaning(weight.typed), weight.kg))
+  if earlier.size == listed.size and book.number_of(entry(earlier)) is not none { return earlier }
+
   meant = Map.of(listed, weight => (spellings.meaning(weight.typed), weight.kg))
   if meant.size < listed.size { fail ListedTwice {} }
   meant
@@ -62,7 +76,8 @@ pub fn amend_options(book: Logbook, options: AmendOptions) -> AmendOptions {
   spellings = Spellings.new(book)
   meant = options.respelled(typed => spellings.meaning(typed))
 
-  // If the last release carried this command out, it goes on meaning what it did then. Or else its
-  // rerun would be counted again, under another spelling.
-  if options != meant and naming.reruns_older_amendment(book, options) { options } else { meant }
+  // If an earlier release carried this command out, it goes on meaning what it did then. Otherwise
+  // its rerun would be counted again, under another spelling.
+  earlier = options.respelled(typed => earlier_spelling(typed))
+  if earlier != meant and naming.reruns_older_amendment(book, earlier) { earlier } else { meant }
 }
