@@ -1,12 +1,9 @@
 # Notes
 
 ## Open questions about the spec
-- **Is `--move 1 2 cod=10`, given twice by one author for one reason, one box or two?** The ticket
-  says that a number alone is the latest version, which would move the box again when the command is
-  rerun after a power cut. Rules 5 and 9 forbid that, and nothing tells a rerun from a second box. So
-  it's taken to be one: the second command is confirmed as a repeat, and adds nothing. That's so even
-  if the first gave its versions in full. For a second box, give another reason or the latest
-  versions in full.
+- **Should `--set` refuse a new species that begins with `-`, as `--reclassify` does?** With its
+  weight left out, `--set 1 --share=1` saves 1 kg of a species called `--share`. The ticket names
+  only `--reclassify`, so this is as it was. `--preview` and `--help` can't be taken that way.
 
 ## Rules that must always hold
 1. An amendment is accepted only if it leaves every species on the landing slip within the
@@ -78,6 +75,8 @@
 - A command is a repeat if it would be one with the versions that an earlier amendment replaced in
   place of its numbers, and it has the changes that that amendment was given, each as many times.
   That holds whatever has been entered since. It's confirmed as the first such amendment.
+- The same short command, by one author for one reason, is one box, even if its versions were first
+  given in full.
 - A number that no haul has is refused before any change is tried. One that's too large to read is a
   mistake on the command line, as it is in a version.
 

@@ -52,8 +52,12 @@ pub data SlipOptions {
     "--replaces, --by and --reason go together"
 
 pub data AmendOptions {
-  by: Legible,      // who is amending the logbook
-  reason: Legible,  // why, for an inspector to read
+  by: Legible,  // who is amending the logbook
+  // why, for an inspector to read.
+  // The same short command, by one author for one reason, is one box.
+  // With a haul's number alone, it's a repeat when it's given again.
+  // For a second box, give another reason or the latest versions in full
+  reason: Legible,
   changes: List<ChangeOption>,
   share: Int?,  // then share the landed weights among the hauls, by the slip in force
   keep: List<Int>,  // leave a haul that was weighed aboard out of the sharing

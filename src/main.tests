@@ -763,6 +763,13 @@ test "a repeat may be in either form, and a second box needs other words or its 
   })
 }
 
+test "amend's help says that the same short command is one box" with scenarios {
+  on_laptop(() => {
+    expect ok("amend --help")
+      .contains("same short command, by one author for one reason, is one box")
+  })
+}
+
 test "whatever fails, a move between numbers alone is made once or not at all" with scenarios {
   set_time_limit(120s)
   command = each(mislabeled, reweighed)
