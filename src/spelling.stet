@@ -73,6 +73,8 @@ fn weights(book: Logbook, listed: [Weight], entry: fn(Weights) -> Event) -> Weig
 
 // The same options, with the species that their names mean.
 pub fn amend_options(book: Logbook, options: AmendOptions) -> AmendOptions {
+  claim result == AmendOptions { ..options, changes: result.changes, off_slip: result.off_slip }
+
   spellings = Spellings.new(book)
   meant = options.respelled(typed => spellings.meaning(typed))
 

@@ -35,3 +35,10 @@ test "$(share --preview)" = 'preview: already amendment 1'
 test "$(grep -c 'shared in proportion: ' out)" = $((hauls - 1))
 sed -n 's/^.* replaces [0-9.]*: //p' preview > previewed
 sed -n 's/^ *changed: //p' out | cmp - previewed
+
+# Once a later amendment has replaced all of its versions, the share's warning names every one.
+moves=$(for haul in $(seq 2 "$hauls"); do printf -- '--move %s 1 fish1=1 ' "$haul"; done)
+"$PROGRAM" trip amend --by Ann --reason sorted $moves > out
+share > out 2> warning
+test "$(grep -o '[0-9]*\.3' warning | wc -l)" = $((hauls - 1))
+grep -q 'to share anew' warning
