@@ -41,8 +41,8 @@
   both be listed, if each is typed exactly.
 - A logbook holds a spelling if any version of a haul or any slip lists it, even at 0 kg or after
   it has been replaced. "Typed exactly" means character for character, so case counts.
-- A haul or a slip that an earlier release saved is still a repeat when it's entered again, though
-  its names would get other spellings today. A held spelling that's typed exactly keeps its meaning.
+- A haul or a slip is also a repeat if it's one with `İ`, `ı` and `i` kept apart, as earlier releases
+  kept them. An older one whose names now mean other species is refused, and never added again.
 - A name with nothing visible is a mistake on the command line, even if the first release logged it.
 - A buyer, an author or a reason needs more than spaces, control characters and invisible ones.
 - The gear has to come out after it went in. Hauls may overlap, as lines and pots do, may be entered

@@ -110,8 +110,9 @@ join them, and a corrected slip if the slip has the other spelling:
 Copy an older spelling from `show`. `HAMSİ` was saved with a second dot on its `i`, which is hard to
 see or to type.
 
-An `amend` that would repeat an earlier release's amendment, with its names read as they were
-before this rule, is still taken for that repeat. Otherwise a rerun could count twice.
+There's one exception, so that a rerun never counts twice. If an `amend` would repeat an earlier
+release's amendment with its names read as they were then, it's still taken for that repeat. Give
+another reason if you mean the other spelling.
 
 ## After a power cut
 An entry is on disk before `confirmed` is printed. If you didn't see that word, run the same command
