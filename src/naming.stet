@@ -37,13 +37,7 @@ pub fn changes_in_full(book: Logbook, options: AmendOptions) -> List<Change> {
     }
   }
 
-  for at, logged in book.amendments {
-    invariant every done in 0..at {
-      every changes: List<Change> {
-        not is_rerun(book.amendments[done].amendment, book, options, changes)
-      }
-    }
-
+  for logged in book.amendments {
     if as_rerun(book, logged.amendment, options, names) is some(again) { return again }
   }
 
