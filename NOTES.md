@@ -1,31 +1,23 @@
 # Notes
 
-## Open questions about the spec
-- **Should `--set` refuse a new species that begins with `-`, as `--reclassify` does?** With its
-  weight left out, `--set 1 --share=1` saves 1 kg of a species called `--share`. The ticket names
-  only `--reclassify`, so this is as it was. `--preview` and `--help` can't be taken that way.
-
 ## Rules that must always hold
 1. An amendment is accepted only if it leaves every species on the landing slip within the
    tolerance of its landed weight.
-2. What I entered at sea stays as I recorded it, and no amendment overwrites an earlier version.
+2. Nothing that's recorded is overwritten, respelled or merged. What was entered at sea stays as it
+   was, and a logbook from an older release still opens and shows what it did.
 3. Each amendment names the version that it replaces. A haul's versions never fork or loop.
-4. An entry that was confirmed survives a power cut.
-5. An entry is saved whole or not at all, and entering it again after a power cut never counts it
-   twice.
-6. Moving weight between hauls, or between species, never makes or loses a kilogram.
-7. A species that's shared totals exactly its landed weight. Each share is less than 1 kg from its
+4. An entry is saved whole or not at all, and once it's confirmed it survives a power cut.
+5. Running a command again never counts it twice, whether after a power cut or later, and even if
+   it's a share or an older release first ran it.
+6. A change that has never been given is made or refused, and never confirmed as a repeat. The
+   exceptions are a command with every version in full, and an amendment that was saved without its
+   changes. Both are matched by their figures.
+7. A haul that's named by its number alone gets the same new figures as if its latest version had
+   been typed, unless the command is a repeat (rule 5).
+8. Moving weight between hauls, or between species, never makes or loses a kilogram.
+9. A species that's shared totals exactly its landed weight. Each share is less than 1 kg from its
    exact proportion, and sharing never changes a fixed figure.
-8. A preview saves nothing, and shows just what the same command would then save.
-9. Running a share again, after a power cut or later, never adds a second amendment.
-10. A haul that's named by its number alone gets the same new figures as if I had typed its latest
-    version, unless the command is a repeat (rules 5 and 9).
-11. A change that I have never given is made or refused, and never confirmed as a repeat. The
-    exceptions are a command with every version in full, and an amendment that was saved without
-    its changes. Both are matched by their figures.
-12. Running a command again never counts it twice, even if an earlier release first ran it.
-13. A logbook from an earlier release still opens, and shows what it did. Nothing recorded is
-    respelled or merged.
+10. A preview saves nothing, and shows just what the same command would then save.
 
 ## Other rules
 - A tolerance is from 0 to 100, with up to two decimal places. A position has up to six.

@@ -41,7 +41,8 @@ sea. It can make any number of changes, which are made in order and accepted or 
 
 Weight can't be reclassified to a species that begins with `-`, which would be an option such as
 `--preview` with the species left out. Any that's already under such a name can be put back, as in
-`--reclassify 1.2 --preview=5 cod`.
+`--reclassify 1.2 --preview=5 cod`. `--set` doesn't refuse such a name, so `--set 1 --share=1`, with
+the weight left out, saves a species called `--share`.
 
 A haul's number alone stands for its latest version, so `--move 1 2 cod=10` would have done for that
 last amendment. It works in all three changes, with `--share` and `--preview` too, and the two forms
