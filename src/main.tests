@@ -48,26 +48,57 @@ fn start_logbook(tolerance: Str) {
 
 fn on_laptop(scene: fn()) { scenarios.run(main, autostart: false, scene) }
 
-// Starts with two hauls, which come to 500 kg of cod and 120 kg of haddock.
-fn at_sea(scene: fn()) {
+// What a test starts from: the weights of up to three hauls, and those on the slip.
+data Trip { hauls: List<Text>, slip: Text }
+
+// The hauls come to 500 kg of cod, which is too much, and 120 kg of haddock, which is too little.
+const cod_and_haddock = Trip {
+  hauls: ["haddock=80 COD=300", "cod=200 haddock=40"],
+  slip: "cod=420 haddock=165",
+}
+
+// Haul 2's haddock is misspelled, and only the ling is within the tolerance.
+const three_hauls = Trip {
+  hauls: ["cod=100 haddock=50 ling=20", "cod=100 hadock=25", "cod=300 haddock=70 ling=21"],
+  slip: "cod=403 haddock=200 ling=40",
+}
+
+const only_cod = Trip { hauls: ["cod=100", "cod=200"], slip: "cod=300" }
+
+// Starts with the trip's hauls, in a logbook with a tolerance of 10%.
+fn at_sea(trip: Trip, scene: fn()) {
   on_laptop(() => {
     start_logbook("10")
-    expect ok("haul {first_tow} haddock=80 COD=300") == "confirmed: haul 1\n"
-    expect ok("haul {second_tow} cod=200 haddock=40") == "confirmed: haul 2\n"
+    for index, weights in trip.hauls {
+      tow = [first_tow, second_tow, third_tow][index]
+      expect ok("haul {tow} {weights}") == "confirmed: haul {index + 1}\n"
+    }
+
     scene()
   })
 }
 
-// Goes on to a slip that has less cod than the hauls do, and more haddock.
-fn after_landing(scene: fn()) {
-  at_sea(() => {
-    expect ok("slip --buyer 'Quay Fish' cod=420 haddock=165") == "confirmed: slip 1\n"
+// Goes on to its slip.
+fn after_landing(trip: Trip, scene: fn()) {
+  at_sea(trip, () => {
+    expect ok("slip --buyer 'Quay Fish' {trip.slip}") == "confirmed: slip 1\n"
+    scene()
+  })
+}
+
+// Starts with version 1.2, of cod=80 haddock=60, and version 2.1, of cod=200 haddock=20.
+fn after_an_amendment(scene: fn()) {
+  trip = Trip { hauls: ["cod=100 haddock=50", "cod=200 haddock=20"], slip: "cod=260 haddock=80" }
+  after_landing(trip, () => {
+    expect ok(
+      "amend --by office --reason 'Sorted on the quay' --reclassify 1 cod=10 haddock --set 1 cod=80"
+    ) == "confirmed: amendment 1 (1.2 replaces 1.1)\n"
     scene()
   })
 }
 
 test "confirmed hauls are there after a power cut" with scenarios {
-  at_sea(() => {
+  at_sea(cod_and_haddock, () => {
     expect ok("haul {third_tow}") == "confirmed: haul 3\n"
     power_loss()
     expect ok("show") == """
@@ -81,7 +112,7 @@ test "confirmed hauls are there after a power cut" with scenarios {
 }
 
 test "a haul that's entered again isn't counted twice" with scenarios {
-  at_sea(() => {
+  at_sea(cod_and_haddock, () => {
     expect ok("haul {first_tow} cod=300 haddock=80")
       == "confirmed: haul 1, which was already in the logbook\n"
     expect_refused(
@@ -92,7 +123,7 @@ test "a haul that's entered again isn't counted twice" with scenarios {
 }
 
 test "a haul that makes no sense is turned away" with scenarios {
-  at_sea(() => {
+  at_sea(cod_and_haddock, () => {
     for weight in [
       "cod", "cod=", "=5", "cod=-5", "cod=1.5", "cod=9223372036854775808", "'a\tb=1'",
     ] {
@@ -139,17 +170,21 @@ test "whatever fails, a logbook is started or it isn't" with scenarios {
 }
 
 test "whatever fails, a haul is saved whole or not at all" with scenarios {
-  at_sea(() => check_all_or_nothing("trip haul {third_tow} cod=5 ling=7", reads: ["trip show"]))
+  at_sea(cod_and_haddock, () => check_all_or_nothing("trip haul {third_tow} cod=5 ling=7", reads: [
+    "trip show",
+  ]))
 }
 
 test "two commands at sea act as if one ran after the other" with scenarios {
   other = each("trip show", "trip haul {third_tow} cod=6")
-  at_sea(() => check_concurrent("trip haul {third_tow} cod=5", other, reads: ["trip show"]))
+  at_sea(cod_and_haddock, () => check_concurrent("trip haul {third_tow} cod=5", other, reads: [
+    "trip show",
+  ]))
 }
 
 // A skipper who sees the haul after a crash won't enter it again.
 test "what's shown after a crash is still there after a power cut" with scenarios {
-  at_sea(() => {
+  at_sea(cod_and_haddock, () => {
     simulate(only: [:crash], () => { _ = run_command("trip haul {third_tow} cod=5") })
     shown = ok("show")
     power_loss()
@@ -158,7 +193,7 @@ test "what's shown after a crash is still there after a power cut" with scenario
 }
 
 test "check compares each species with the slip" with scenarios {
-  at_sea(() => {
+  at_sea(cod_and_haddock, () => {
     expect_refused("check", "no landing slip has been entered")
     _ = ok("haul {third_tow} ling=9 Sébaste=10")
     _ = ok("slip --buyer Quay cod=420 Haddock=165 SÉBASTE=11 sole=4")
@@ -196,7 +231,7 @@ test "a slip needs hauls, and ends them" with scenarios {
 
 test "a mistyped slip is corrected by one that names it" with scenarios {
   correction = "slip --buyer Quay cod=480 --by office --reason typo --replaces"
-  after_landing(() => {
+  after_landing(cod_and_haddock, () => {
     reason = "slip 1 is in force; to correct it, give --replaces 1"
     expect_refused("slip --buyer Quay cod=480", reason)
     expect_refused("{correction} 2", reason)
@@ -208,14 +243,16 @@ test "a mistyped slip is corrected by one that names it" with scenarios {
 }
 
 test "whatever fails, a slip is saved whole or not at all" with scenarios {
-  at_sea(() => check_all_or_nothing("trip slip --buyer Quay cod=490", reads: ["trip check"]))
+  at_sea(cod_and_haddock, () => check_all_or_nothing("trip slip --buyer Quay cod=490", reads: [
+    "trip check",
+  ]))
 }
 
 const amend = "amend --by Ann --reason 'the scales'"
 const reconciling = "--reclassify 1.1 cod=40 Haddock --set 2.1 cod=170"
 
 test "an amendment that reconciles the slip is confirmed, and survives a power cut" with scenarios {
-  after_landing(() => {
+  after_landing(cod_and_haddock, () => {
     expect ok("{amend} {reconciling}")
       == "confirmed: amendment 1 (1.2 replaces 1.1, 2.2 replaces 2.1)\n"
     expect ok("{amend} --move 2.2 1.2 cod=10")
@@ -233,7 +270,7 @@ test "an amendment that reconciles the slip is confirmed, and survives a power c
 
 test "an amendment has to reconcile every species, even those that it doesn't touch"
     with scenarios {
-  after_landing(() => {
+  after_landing(cod_and_haddock, () => {
     haddock = "haddock would total 120 kg, and has to be 149 to 181"
     expect_refused("{amend} --set 1.1 cod=220", haddock)
     expect_refused(
@@ -246,7 +283,7 @@ test "an amendment has to reconcile every species, even those that it doesn't to
 // A name that's pasted from the buyer's slip may have characters that nobody can see.
 test "a species can't be counted apart under a name that looks the same" with scenarios {
   twin = each("sea\u{A0}bass", "sea  bass", "sea bass\u{200B}", "\u{FEFF}sea bass")
-  at_sea(() => {
+  at_sea(cod_and_haddock, () => {
     _ = ok("haul {third_tow} 'sea bass=100'")
     _ = ok("slip --buyer Quay 'sea bass=100'")
     expect_refused(
@@ -257,7 +294,7 @@ test "a species can't be counted apart under a name that looks the same" with sc
 }
 
 test "a version is replaced only once" with scenarios {
-  after_landing(() => {
+  after_landing(cod_and_haddock, () => {
     _ = ok("{amend} {reconciling}")
     expect ok("{amend} {reconciling}").ends_with("which was already in the logbook\n")
     expect_refused("{amend} --reclassify 1.1 cod=41 haddock", "haul 1 is at version 1.2, not 1.1")
@@ -267,7 +304,7 @@ test "a version is replaced only once" with scenarios {
 
 test "an entry that differs from an earlier one in any detail isn't its repeat" with scenarios {
   correction = "slip --buyer Quay cod=420 --replaces 1 --by office --reason typo"
-  after_landing(() => {
+  after_landing(cod_and_haddock, () => {
     expect_refused(
       "slip --buyer Pier cod=420 haddock=165",
       "slip 1 is in force; to correct it, give --replaces 1",
@@ -292,7 +329,7 @@ test "an entry that differs from an earlier one in any detail isn't its repeat" 
 }
 
 test "an amendment that makes no sense is turned away" with scenarios {
-  at_sea(() => {
+  at_sea(cod_and_haddock, () => {
     expect_refused("{amend} {reconciling}", "no landing slip has been entered")
     expect_refused("{amend} --set 3.1 cod=1", "there's no haul 3")
     expect_refused("{amend} --move 2.1 1.1 cod=201", "haul 2 has only 200 kg of cod")
@@ -308,11 +345,16 @@ test "an amendment that makes no sense is turned away" with scenarios {
 
 test "an amendment can't have an author or a reason that the inspector can't see" with scenarios {
   signature = each("--by \u{200E} --reason scales", "--by Ann --reason \u{200B}")
-  after_landing(() => expect_invalid("amend {signature} {reconciling}", "can't be blank"))
+  after_landing(
+    cod_and_haddock,
+    () => expect_invalid("amend {signature} {reconciling}", "can't be blank"),
+  )
 }
 
 test "whatever fails, an amendment revises all of its hauls or none" with scenarios {
-  after_landing(() => check_all_or_nothing("trip {amend} {reconciling}", reads: ["trip show"]))
+  after_landing(cod_and_haddock, () => check_all_or_nothing("trip {amend} {reconciling}", reads: [
+    "trip show",
+  ]))
 }
 
 // The second amendment would fork haul 1's chain, and the corrected slip would rule the first out.
@@ -322,7 +364,10 @@ test "the skipper and the office, working at once, act as if one went first" wit
     "trip slip --buyer Quay cod=900 --replaces 1 --by office --reason typo",
     "trip check",
   )
-  after_landing(() => check_concurrent("trip {amend} {reconciling}", other, reads: ["trip show"]))
+  after_landing(
+    cod_and_haddock,
+    () => check_concurrent("trip {amend} {reconciling}", other, reads: ["trip show"]),
+  )
 }
 
 fn logbook_files() -> List<List<u8>?> {
@@ -339,7 +384,7 @@ fn previewed(command: Str) -> CommandResult {
 
 test "a preview lists what would change in haul order, and then knows the repeat" with scenarios {
   command = "{amend} --set 2.1 cod=170 --reclassify 1.1 cod=40 haddock"
-  after_landing(() => {
+  after_landing(cod_and_haddock, () => {
     expect previewed(command) == CommandResult {
       stdout: """
         preview: nothing saved
@@ -359,7 +404,7 @@ test "a preview lists what would change in haul order, and then knows the repeat
 }
 
 test "a preview is refused just as the amendment is" with scenarios {
-  after_landing(() => {
+  after_landing(cod_and_haddock, () => {
     _ = ok("{amend} {reconciling}")
     for change in ["1.1 cod=261", "1.2 cod=260", "1.2 cod=1", "1.3 cod=1", "3.1 cod=1"] {
       result = previewed("{amend} --set {change}")
@@ -369,7 +414,7 @@ test "a preview is refused just as the amendment is" with scenarios {
 }
 
 test "a preview doesn't mend a log or write a count, as an amendment would" with scenarios {
-  after_landing(() => {
+  after_landing(cod_and_haddock, () => {
     _ = ok("{amend} {reconciling}")
     _ = cut_log_at("the scales")
     remove_file("trip/logbook.count")
@@ -391,7 +436,7 @@ fn without_clock(text: Str) -> Text {
 }
 
 test "history shows every version of a haul, who made it and why" with scenarios {
-  after_landing(() => {
+  after_landing(cod_and_haddock, () => {
     _ = ok("{amend} {reconciling}")
     _ = ok("slip --buyer 'Quay Fish' cod=402 haddock=165 --replaces 1 --by office --reason typo")
     _ = ok("amend --by office --reason 'one\nline' --set 1.2 cod=0 --set 2.2 cod=400")
@@ -434,32 +479,13 @@ test "history shows every version of a haul, who made it and why" with scenarios
   })
 }
 
-// The trip in the ticket that asked for shares. Its ling is within the tolerance.
-fn before_sharing(scene: fn()) {
-  on_laptop(() => {
-    start_logbook("10")
-    for index, weights in [
-      "cod=100 haddock=50 ling=20",
-      "cod=100 hadock=25",
-      "cod=300 haddock=70 ling=21",
-    ] {
-      day = "2027-01-0{index + 4}"
-      tow = "--gear-in {day}T06:00:00Z --gear-out {day}T09:30:00Z --lat 57.25 --lon -1.5"
-      expect ok("haul {tow} {weights}") == "confirmed: haul {index + 1}\n"
-    }
-
-    expect ok("slip --buyer 'Quay Fish' cod=403 haddock=200 ling=40") == "confirmed: slip 1\n"
-    scene()
-  })
-}
-
 const weighed = "amend --by office --reason 'Weighed on the quay'"
 const respelling = "--reclassify 2.1 hadock=25 haddock"
 const sharing = "{weighed} --share 1 {respelling} --set 1.1 cod=90"
 const all_three = "confirmed: amendment 1 (1.2 replaces 1.1, 2.2 replaces 2.1, 3.2 replaces 3.1)"
 
 test "a share is previewed, and another is made after its changes" with scenarios {
-  before_sharing(() => {
+  after_landing(three_hauls, () => {
     expect previewed("{weighed} --share 1 --keep 3 --off-slip hadock") == CommandResult {
       stdout: """
         preview: nothing saved
@@ -474,8 +500,8 @@ test "a share is previewed, and another is made after its changes" with scenario
     expect ok("show") == """
       version  gear in               gear out              position     kg
       1.2      2027-01-04T06:00:00Z  2027-01-04T09:30:00Z  57.25, -1.5  cod=90 haddock=69 ling=20
-      2.2      2027-01-05T06:00:00Z  2027-01-05T09:30:00Z  57.25, -1.5  cod=78 haddock=34
-      3.2      2027-01-06T06:00:00Z  2027-01-06T09:30:00Z  57.25, -1.5  cod=235 haddock=97 ling=21
+      2.2      2027-01-04T11:00:00Z  2027-01-04T15:00:00Z  57.4, -1.12  cod=78 haddock=34
+      3.2      2027-01-05T05:00:00Z  2027-01-05T08:00:00Z  58, 0        cod=235 haddock=97 ling=21
 
       """
   })
@@ -488,7 +514,7 @@ fn changes_in_history(haul: Int) -> List<Text> {
 }
 
 test "history tells a computed figure from an observed one" with scenarios {
-  before_sharing(() => {
+  after_landing(three_hauls, () => {
     _ = ok(sharing)
     expect without_clock(ok("history 2")).contains("""
         2.2   replaces 2.1, TIME
@@ -507,7 +533,7 @@ test "history tells a computed figure from an observed one" with scenarios {
 
 test "history names just the species that the sharing changed, even if it undid a change"
     with scenarios {
-  before_sharing(() => {
+  after_landing(three_hauls, () => {
     _ = ok(
       "{weighed} --share 1 {respelling} --keep 1 --move 3.1 2.1 cod=100 --set 3.1 cod=203 --set 1.1 ling=19"
     )
@@ -525,7 +551,7 @@ fn expect_share_refused(options: Str, reason: Str) {
 }
 
 test "a share needs the slip in force, hauls that exist and their latest versions" with scenarios {
-  at_sea(() => {
+  at_sea(cod_and_haddock, () => {
     expect_share_refused("--share 1", "no landing slip has been entered")
     _ = ok("slip --buyer Quay cod=420 haddock=165")
     _ = ok("{amend} {reconciling}")
@@ -554,7 +580,7 @@ test "a share needs the slip in force, hauls that exist and their latest version
 
 test "a share that's refused names each species that's in the way" with scenarios {
   misspelled = "hadock isn't on the slip, so reclassify it or name it in --off-slip"
-  before_sharing(() => {
+  after_landing(three_hauls, () => {
     expect_share_refused("--share 1", misspelled)
     expect_share_refused("--share 1 --reclassify 2.1 hadock=24 haddock --off-slip cod", misspelled)
 
@@ -573,7 +599,7 @@ test "a share that's refused names each species that's in the way" with scenario
 }
 
 test "a haul that a change names has to differ once the sharing is done" with scenarios {
-  before_sharing(() => {
+  after_landing(three_hauls, () => {
     // The sharing would take haul 2's cod back from 200 kg to 100.
     expect_share_refused(
       "--share 1 --off-slip hadock --move 3.1 2.1 cod=100 --set 1.1 cod=203",
@@ -588,7 +614,7 @@ test "a haul that a change names has to differ once the sharing is done" with sc
 
 test "a share that's run again is a repeat, even after later amendments and slips" with scenarios {
   command = each(sharing, "{weighed} --share 1 --off-slip hadock")
-  before_sharing(() => {
+  after_landing(three_hauls, () => {
     _ = ok(command)
     for (later, latest) in [
       ("show", ""),
@@ -615,7 +641,7 @@ test "a share that's run again is a repeat, even after later amendments and slip
 test "a share's options may be in any order, but one that asks for anything else isn't its repeat"
     with scenarios {
   command = "{weighed} --share 1 --keep 3 --keep 2 --off-slip hadock --set 1.1 cod=3"
-  before_sharing(() => {
+  after_landing(three_hauls, () => {
     _ = ok(command)
     expect ok(
       "{weighed} --set 1.1 cod=3 --keep 2 --keep 3 --keep 2 --off-slip eel --off-slip hadock --share 1"
@@ -637,30 +663,12 @@ test "a share's options may be in any order, but one that asks for anything else
   })
 }
 
-// The trip in the ticket that asked for a haul's number alone.
-fn before_naming(scene: fn()) {
-  on_laptop(() => {
-    start_logbook("10")
-    for index, weights in ["cod=100 haddock=50", "cod=200 haddock=20"] {
-      day = "2027-01-0{index + 4}"
-      tow = "--gear-in {day}T06:00:00Z --gear-out {day}T09:30:00Z --lat 57.25 --lon -1.5"
-      expect ok("haul {tow} {weights}") == "confirmed: haul {index + 1}\n"
-    }
-
-    expect ok("slip --buyer 'Quay Fish' cod=260 haddock=80") == "confirmed: slip 1\n"
-    expect ok(
-      "amend --by office --reason 'Sorted on the quay' --reclassify 1 cod=10 haddock --set 1 cod=80"
-    ) == "confirmed: amendment 1 (1.2 replaces 1.1)\n"
-    scene()
-  })
-}
-
 const mislabeled = "amend --by office --reason 'Two boxes were mislabeled'"
 const reweighed = "amend --by office --reason 'Haul 2 was weighed again' --share 1"
 
 test "a haul's number alone stands for its latest version, and the forms can be mixed"
     with scenarios {
-  before_naming(() => {
+  after_an_amendment(() => {
     expect ok("{mislabeled} --move 2 1 cod=15 --move 1.2 2 haddock=5")
       == "confirmed: amendment 2 (2.2 replaces 2.1, 1.3 replaces 1.2)\n"
     expect previewed("{reweighed} --set 2 cod=120") == CommandResult {
@@ -677,7 +685,7 @@ test "a haul's number alone stands for its latest version, and the forms can be 
 }
 
 test "a number alone needs its haul, and can't go with another version of it" with scenarios {
-  before_naming(() => {
+  after_an_amendment(() => {
     for command in [mislabeled, reweighed, "{mislabeled} --preview"] {
       for (changes, reason) in [
         ("--set 0 cod=1", "there's no haul 0"),
@@ -706,7 +714,7 @@ test "a command with numbers alone is a repeat when it's run again, whatever cam
     "{reweighed} --set 2 cod=120",
     "{reweighed} --move 2 1 haddock=5",
   )
-  before_naming(() => {
+  after_an_amendment(() => {
     confirmed = ok(command).trim_end()
     for later in [
       "show",
@@ -739,7 +747,7 @@ test "a command with numbers alone is a repeat when it's run again, whatever cam
 
 test "a repeat may be in either form, and a second box needs other words or its versions"
     with scenarios {
-  before_naming(() => {
+  after_an_amendment(() => {
     _ = ok("{mislabeled} --move {each("1 2", "1.2 2.1")} cod=10")
     repeat = "confirmed: amendment 2 (1.3 replaces 1.2, 2.2 replaces 2.1), which was already in the logbook\n"
     for hauls in ["1 2", "1.2 2", "1.2 2.1"] {
@@ -773,7 +781,7 @@ test "amend's help says that the same short command is one box" with scenarios {
 test "whatever fails, a move between numbers alone is made once or not at all" with scenarios {
   set_time_limit(120s)
   command = each(mislabeled, reweighed)
-  before_naming(() => check_all_or_nothing("trip {command} --move 1 2 cod=10", reads: [
+  after_an_amendment(() => check_all_or_nothing("trip {command} --move 1 2 cod=10", reads: [
     "trip show",
   ]))
 }
@@ -781,18 +789,7 @@ test "whatever fails, a move between numbers alone is made once or not at all" w
 test "commands with numbers alone, run at once, act as if one went first" with scenarios {
   command = "trip {mislabeled} --move 1 2 cod=10"
   other = each(command, "trip {amend} --move 1 2 cod=75", "trip {reweighed} --set 2 cod=120")
-  before_naming(() => check_concurrent(command, other, reads: ["trip show"]))
-}
-
-// The trip in the ticket that reported faults in repeats and previews.
-fn with_two_hauls_of_cod(scene: fn()) {
-  on_laptop(() => {
-    start_logbook("10")
-    _ = ok("haul {first_tow} cod=100")
-    _ = ok("haul {second_tow} cod=200")
-    _ = ok("slip --buyer Quay cod=300")
-    scene()
-  })
+  after_an_amendment(() => check_concurrent(command, other, reads: ["trip show"]))
 }
 
 // Each haul's latest version and its weights, as in "1.2 cod=90".
@@ -805,7 +802,7 @@ fn latest_versions() -> List<Text> {
 
 test "weights that are set back to those that a move once gave aren't that move's repeat"
     with scenarios {
-  with_two_hauls_of_cod(() => {
+  after_landing(only_cod, () => {
     _ = ok("{amend} --move 1 2 cod=10")
     _ = ok("{amend} --move 1 2 cod=5")
     confirmed = "confirmed: amendment 3 (1.4 replaces 1.3, 2.4 replaces 2.3)"
@@ -821,7 +818,7 @@ test "a move isn't a repeat of other changes that gave the same figures" with sc
     ("--set 1 cod=90 --set 2 cod=210", ""),
     ("--move 1 2 cod=4 --move 1 2 cod=6", " --share 1"),
   )
-  with_two_hauls_of_cod(() => {
+  after_landing(only_cod, () => {
     _ = ok("{amend} {earlier}{options}")
 
     // With every version in full, it's the figures that count.
@@ -834,7 +831,7 @@ test "a move isn't a repeat of other changes that gave the same figures" with sc
 }
 
 test "an option isn't saved as the species that was left out of a --reclassify" with scenarios {
-  with_two_hauls_of_cod(() => {
+  after_landing(only_cod, () => {
     before = logbook_files()
     for option in ["--preview", "--help", "-h"] {
       expect_invalid("{amend} --reclassify 1 cod=5 {option}", "can't begin with -")
@@ -847,10 +844,7 @@ test "an option isn't saved as the species that was left out of a --reclassify" 
 test "weight that's under an option's name can be put back" with scenarios {
   name = each("--preview", "--help", "-h")
   changes = each("--reclassify 1 {name}=5 cod", "--set 1 {name}=0 --set 1 cod=100")
-  on_laptop(() => {
-    start_logbook("10")
-    _ = ok("haul {first_tow} -- cod=95 {name}=5")
-    _ = ok("slip --buyer Quay cod=100")
+  after_landing(Trip { hauls: ["-- cod=95 {name}=5"], slip: "cod=100" }, () => {
     expect ok("{amend} {changes}") == "confirmed: amendment 1 (1.2 replaces 1.1)\n"
     expect latest_versions() == ["1.2 cod=100"]
   })
@@ -871,7 +865,7 @@ fn expect_no_word_hides(option: Str, command: Str) {
 test "whichever word is left out, a command that asks for a preview or for help saves nothing"
     with scenarios {
   option = each("--preview", "--help", "-h")
-  at_sea(() => {
+  at_sea(cod_and_haddock, () => {
     for command in [
       "haul {third_tow} ling=5",
       "slip --buyer Quay cod=500",
@@ -902,7 +896,7 @@ fn replaced_slip_warning(slip: Int, in_force: Int) -> Text {
 
 test "a repeat warns that its version has been replaced, and so does its preview" with scenarios {
   anew = each("{amend} --set 1.3 cod=90", "amend --by Ann --reason again --set 1 cod=90")
-  with_two_hauls_of_cod(() => {
+  after_landing(only_cod, () => {
     _ = ok("{amend} --set 1 cod=90")
     _ = ok("{amend} --set 1 cod=110")
     stderr = replaced_warning(1, "1.3")
@@ -921,9 +915,9 @@ test "a repeat warns that its version has been replaced, and so does its preview
 
 test "a slip that's entered again after it was corrected names the slip in force" with scenarios {
   correction = "slip --buyer Quay cod=310 --by office --reason typo --replaces"
-  with_two_hauls_of_cod(() => {
+  after_landing(only_cod, () => {
     for slip in [1, 2] { _ = ok("{correction} {slip}") }
-    for index, command in ["slip --buyer Quay cod=300", "{correction} 1"] {
+    for index, command in ["slip --buyer 'Quay Fish' cod=300", "{correction} 1"] {
       expect run_command("trip {command}") == CommandResult {
         stdout: "confirmed: slip {index + 1}, which was already in the logbook\n",
         stderr: replaced_slip_warning(index + 1, 3),
@@ -937,10 +931,7 @@ test "a slip that's entered again after it was corrected names the slip in force
 // The cases that came with that ticket.
 test "a repeat in another order is still known once other changes have replaced it" with scenarios {
   sorted = "amend --by office --reason 'Sorted on the quay'"
-  on_laptop(() => {
-    start_logbook("10")
-    _ = ok("haul {first_tow} cod=100 haddock=50")
-    _ = ok("slip --buyer 'Quay Fish' cod=85 haddock=65")
+  after_landing(Trip { hauls: ["cod=100 haddock=50"], slip: "cod=85 haddock=65" }, () => {
     first = "confirmed: amendment 1 (1.2 replaces 1.1)"
     expect ok("{sorted} --set 1 cod=90 --set 1 haddock=60") == "{first}\n"
     expect ok("{sorted} --reclassify 1 cod=10 haddock")
@@ -1207,7 +1198,7 @@ test "a command that the last release carried out is still its repeat, whatever 
 }
 
 test "whatever fails, a share revises all of its hauls or none, and only once" with scenarios {
-  before_sharing(() => {
+  after_landing(three_hauls, () => {
     check_all_or_nothing("trip {weighed} --share 1 --off-slip hadock", reads: ["trip show"])
   })
 }
@@ -1220,11 +1211,11 @@ test "a share and another command, run at once, act as if one went first" with s
     "trip {sharing}",
     "trip slip --buyer Quay cod=900 --replaces 1 --by office --reason typo",
   )
-  before_sharing(() => check_concurrent(command, other, reads: ["trip show"]))
+  after_landing(three_hauls, () => check_concurrent(command, other, reads: ["trip show"]))
 }
 
 test "a failing disk confirms nothing, and the entry can be made once it works" with scenarios {
-  after_landing(() => {
+  after_landing(cod_and_haddock, () => {
     before = ok("history")
     set_disk_fault(each(:full, :error))
     result = run_command("trip {amend} {reconciling}")
@@ -1239,7 +1230,7 @@ test "a failing disk confirms nothing, and the entry can be made once it works" 
 
 test "when a disk fails partway through an entry, the message says what became of it"
     with scenarios {
-  after_landing(() => {
+  after_landing(cod_and_haddock, () => {
     set_disk_fault(:error_after(each(0..8)), optional: true)
     result = run_command("trip {amend} {reconciling}")
     set_disk_fault(:ok)
@@ -1273,7 +1264,7 @@ test "an entry that's in the logbook is never said not to be saved" with scenari
 }
 
 test "a damaged logbook is reported, and left as it is" with scenarios {
-  after_landing(() => {
+  after_landing(cod_and_haddock, () => {
     var log = read_file_bytes("trip/logbook.0") else panic("the log is there")
     log[log.find_bytes("haddock") else panic("a haul has haddock")] = 'p'
     write_file("trip/logbook.0", log)
@@ -1294,7 +1285,7 @@ fn cut_log_at(words: Str) -> List<u8> {
 test "a log that has lost confirmed entries is reported, and left as it is" with scenarios {
   (words, lost) = each(("Quay", "1 confirmed entry"), ("haddock", "3 confirmed entries"))
   command = each("show", "new --tolerance 10", "haul {third_tow}")
-  after_landing(() => {
+  after_landing(cod_and_haddock, () => {
     log = cut_log_at(words)
     expect run_command("trip {command}") == CommandResult {
       exit_code: 3,
@@ -1307,7 +1298,7 @@ test "a log that has lost confirmed entries is reported, and left as it is" with
 }
 
 test "an entry that was confirmed just before a power cut is missed if it's lost" with scenarios {
-  after_landing(() => {
+  after_landing(cod_and_haddock, () => {
     power_loss()
     _ = cut_log_at("Quay")
     expect run_command("trip show").stderr.contains("has lost 1 confirmed entry")
@@ -1315,7 +1306,7 @@ test "an entry that was confirmed just before a power cut is missed if it's lost
 }
 
 test "a copy that stopped before it reached the count doesn't pass for a whole one" with scenarios {
-  after_landing(() => {
+  after_landing(cod_and_haddock, () => {
     _ = cut_log_at("Quay")
     remove_file("trip/logbook.count")
     expect run_command("trip history").stderr.contains("logbook.count")
@@ -1374,7 +1365,7 @@ test "whatever a copy has lost, its history is whole or it says that it may not 
 // This is the limit that README.md gives.
 test "without a whole count, a log that's cut short warns, and opens with what's left"
     with scenarios {
-  after_landing(() => {
+  after_landing(cod_and_haddock, () => {
     _ = cut_log_at("Quay")
     if each(true, false) {
       remove_file("trip/logbook.count")
@@ -1404,7 +1395,7 @@ test "a start that's repeated without a count warns too, and is then counted" wi
 }
 
 test "an entry that's confirmed as a repeat is counted too" with scenarios {
-  after_landing(() => {
+  after_landing(cod_and_haddock, () => {
     remove_file("trip/logbook.count")
     expect run_command("trip slip --buyer 'Quay Fish' cod=420 haddock=165") == CommandResult {
       stdout: "confirmed: slip 1, which was already in the logbook\n",
