@@ -1,101 +1,21 @@
 // These tests run the real main on a simulated machine.
 import codec
 import random
-import time
-import server/scenarios {
-  CommandResult, DiskFault, check_all_or_nothing, check_concurrent, checkpoint, power_loss,
-  read_file, read_file_bytes, remove_file, set_disk_fault, run_command, write_file,
-}
 import chain/entries { Correction, Haul, Revision, Slip, Tow }
 import reconcile/weights { Species, Weights }
+import server/scenarios {
+  CommandResult, DiskFault, check_all_or_nothing, check_concurrent, power_loss, read_file,
+  read_file_bytes, remove_file, run_command, set_disk_fault, write_file,
+}
+import ./scenes/helpers {
+  Trip, after_an_amendment, after_landing, all_three, amend, at_sea, changes_in_history,
+  cod_and_haddock, cut_log_at, expect_invalid, expect_refused, first_tow, latest_versions,
+  logbook_files, mislabeled, ok, on_laptop, only_cod, plain_lines, previewed, reconciling,
+  replaced_slip_warning, replaced_warning, respelling, reweighed, second_tow, sharing,
+  start_logbook, third_tow, three_hauls, uncounted, weighed, without_clock,
+}
 import ./model
 import ./random_requests { next_request, next_request_with_numbers, next_request_with_shares }
-
-const first_tow =
-  "--gear-in 2027-01-04T06:00:00Z --gear-out 2027-01-04T09:30:00Z --lat 57.25 --lon -1.5"
-
-const second_tow =
-  "--gear-in 2027-01-04T11:00:00Z --gear-out 2027-01-04T15:00:00Z --lat 57.4 --lon -1.12"
-
-const third_tow = "--gear-in 2027-01-05T05:00:00Z --gear-out 2027-01-05T08:00:00Z --lat 58 --lon 0"
-
-// Runs a command on the logbook in "trip" that has to succeed, and returns what it printed.
-fn ok(command: Str) -> Text {
-  result = run_command("trip {command}")
-  expect result.exit_code == 0 and result.stderr == ""
-  result.stdout
-}
-
-fn expect_refused(command: Str, reason: Str) {
-  before = ok("show")
-  expect run_command("trip {command}")
-    == CommandResult { exit_code: 1, stderr: "haulbook: refused: {reason}\n" }
-  expect ok("show") == before
-}
-
-fn expect_invalid(command: Str, words: Str) {
-  result = run_command("trip {command}")
-  expect result.exit_code == 2
-  expect result.stderr.contains(words)
-}
-
-fn start_logbook(tolerance: Str) {
-  expect run_command("trip new --tolerance {tolerance}") == CommandResult {
-    stdout: "confirmed: a logbook with a tolerance of {tolerance}%\n",
-    stderr: "journal: logbook wasn't in trip, so a new empty one was created there\n",
-  }
-}
-
-fn on_laptop(scene: fn()) { scenarios.run(main, autostart: false, scene) }
-
-// What a test starts from: the weights of up to three hauls, and those on the slip.
-data Trip { hauls: List<Text>, slip: Text }
-
-// The hauls come to 500 kg of cod, which is too much, and 120 kg of haddock, which is too little.
-const cod_and_haddock = Trip {
-  hauls: ["haddock=80 COD=300", "cod=200 haddock=40"],
-  slip: "cod=420 haddock=165",
-}
-
-// Haul 2's haddock is misspelled, and only the ling is within the tolerance.
-const three_hauls = Trip {
-  hauls: ["cod=100 haddock=50 ling=20", "cod=100 hadock=25", "cod=300 haddock=70 ling=21"],
-  slip: "cod=403 haddock=200 ling=40",
-}
-
-const only_cod = Trip { hauls: ["cod=100", "cod=200"], slip: "cod=300" }
-
-// Starts with the trip's hauls, in a logbook with a tolerance of 10%.
-fn at_sea(trip: Trip, scene: fn()) {
-  on_laptop(() => {
-    start_logbook("10")
-    for index, weights in trip.hauls {
-      tow = [first_tow, second_tow, third_tow][index]
-      expect ok("haul {tow} {weights}") == "confirmed: haul {index + 1}\n"
-    }
-
-    scene()
-  })
-}
-
-// Goes on to its slip.
-fn after_landing(trip: Trip, scene: fn()) {
-  at_sea(trip, () => {
-    expect ok("slip --buyer 'Quay Fish' {trip.slip}") == "confirmed: slip 1\n"
-    scene()
-  })
-}
-
-// Starts with version 1.2, of cod=80 haddock=60, and version 2.1, of cod=200 haddock=20.
-fn after_an_amendment(scene: fn()) {
-  trip = Trip { hauls: ["cod=100 haddock=50", "cod=200 haddock=20"], slip: "cod=260 haddock=80" }
-  after_landing(trip, () => {
-    expect ok(
-      "amend --by office --reason 'Sorted on the quay' --reclassify 1 cod=10 haddock --set 1 cod=80"
-    ) == "confirmed: amendment 1 (1.2 replaces 1.1)\n"
-    scene()
-  })
-}
 
 test "confirmed hauls are there after a power cut" with scenarios {
   at_sea(cod_and_haddock, () => {
@@ -248,9 +168,6 @@ test "whatever fails, a slip is saved whole or not at all" with scenarios {
   ]))
 }
 
-const amend = "amend --by Ann --reason 'the scales'"
-const reconciling = "--reclassify 1.1 cod=40 Haddock --set 2.1 cod=170"
-
 test "an amendment that reconciles the slip is confirmed, and survives a power cut" with scenarios {
   after_landing(cod_and_haddock, () => {
     expect ok("{amend} {reconciling}")
@@ -370,18 +287,6 @@ test "the skipper and the office, working at once, act as if one went first" wit
   )
 }
 
-fn logbook_files() -> List<List<u8>?> {
-  ["0", "1", "count", "torn"].map(ending => read_file_bytes("trip/logbook.{ending}"))
-}
-
-// Runs an amendment with --preview, which mustn't write to any file.
-fn previewed(command: Str) -> CommandResult {
-  before = logbook_files()
-  result = run_command("trip {command} --preview")
-  expect logbook_files() == before
-  result
-}
-
 test "a preview lists what would change in haul order, and then knows the repeat" with scenarios {
   command = "{amend} --set 2.1 cod=170 --reclassify 1.1 cod=40 haddock"
   after_landing(cod_and_haddock, () => {
@@ -421,18 +326,6 @@ test "a preview doesn't mend a log or write a count, as an amendment would" with
     result = previewed("{amend} {reconciling}")
     expect result.stdout.starts_with("preview: nothing saved\n") and result.stderr == uncounted
   })
-}
-
-// Puts TIME in place of each time, in whole seconds, that came from the simulated laptop's clock.
-fn without_clock(text: Str) -> Text {
-  today = "{time.date(Moment.from_ms(checkpoint().at))}T"
-  text.lines()
-    .map(line => if line.cut_text(today) is (start, some(rest)) and rest.size == "06:00:00Z".size {
-      "{start}TIME\n"
-    } else {
-      "{line}\n"
-    })
-    .join("")
 }
 
 test "history shows every version of a haul, who made it and why" with scenarios {
@@ -479,11 +372,6 @@ test "history shows every version of a haul, who made it and why" with scenarios
   })
 }
 
-const weighed = "amend --by office --reason 'Weighed on the quay'"
-const respelling = "--reclassify 2.1 hadock=25 haddock"
-const sharing = "{weighed} --share 1 {respelling} --set 1.1 cod=90"
-const all_three = "confirmed: amendment 1 (1.2 replaces 1.1, 2.2 replaces 2.1, 3.2 replaces 3.1)"
-
 test "a share is previewed, and another is made after its changes" with scenarios {
   after_landing(three_hauls, () => {
     expect previewed("{weighed} --share 1 --keep 3 --off-slip hadock") == CommandResult {
@@ -505,12 +393,6 @@ test "a share is previewed, and another is made after its changes" with scenario
 
       """
   })
-}
-
-// The lines of a haul's history that say what changed, and how.
-fn changes_in_history(haul: Int) -> List<Text> {
-  plain_lines(ok("history {haul}"))
-    .filter(line => line.starts_with("changed:") or line.starts_with("shared"))
 }
 
 test "history tells a computed figure from an observed one" with scenarios {
@@ -663,9 +545,6 @@ test "a share's options may be in any order, but one that asks for anything else
   })
 }
 
-const mislabeled = "amend --by office --reason 'Two boxes were mislabeled'"
-const reweighed = "amend --by office --reason 'Haul 2 was weighed again' --share 1"
-
 test "a haul's number alone stands for its latest version, and the forms can be mixed"
     with scenarios {
   after_an_amendment(() => {
@@ -792,14 +671,6 @@ test "commands with numbers alone, run at once, act as if one went first" with s
   after_an_amendment(() => check_concurrent(command, other, reads: ["trip show"]))
 }
 
-// Each haul's latest version and its weights, as in "1.2 cod=90".
-fn latest_versions() -> List<Text> {
-  ok("show").lines()[1..].map(line => {
-    words = line.words().list()
-    "{words[0]} {words[5..].join(" ")}"
-  })
-}
-
 test "weights that are set back to those that a move once gave aren't that move's repeat"
     with scenarios {
   after_landing(only_cod, () => {
@@ -876,22 +747,6 @@ test "whichever word is left out, a command that asks for a preview or for help 
       expect_no_word_hides(option, command)
     }
   })
-}
-
-// `latest` has the latest version of each haul whose version has been replaced.
-fn replaced_warning(amendment: Int, latest: Str, is_share: Bool = false) -> Text {
-  "haulbook: warning: nothing changes, and what amendment {amendment} made has since been replaced "
-    + "(now at {latest}); "
-    + if is_share {
-      "to share anew, give another reason, the slip in force, and any hauls' latest versions\n"
-    } else {
-      "to make the change anew, give the latest versions in full, or numbers alone and another reason\n"
-    }
-}
-
-fn replaced_slip_warning(slip: Int, in_force: Int) -> Text {
-  "haulbook: warning: nothing changes, and slip {slip} has since been replaced; "
-    + "slip {in_force} is in force, so to correct it, give --replaces {in_force}\n"
 }
 
 test "a repeat warns that its version has been replaced, and so does its preview" with scenarios {
@@ -1274,14 +1129,6 @@ test "a damaged logbook is reported, and left as it is" with scenarios {
   })
 }
 
-// Cuts the log short in the middle of the entry that has these words, as a broken copy might.
-fn cut_log_at(words: Str) -> List<u8> {
-  var log = read_file_bytes("trip/logbook.0") else panic("the log is there")
-  log.truncate(log.find_bytes(words) else panic("an entry has the words"))
-  write_file("trip/logbook.0", log)
-  log
-}
-
 test "a log that has lost confirmed entries is reported, and left as it is" with scenarios {
   (words, lost) = each(("Quay", "1 confirmed entry"), ("haddock", "3 confirmed entries"))
   command = each("show", "new --tolerance 10", "haul {third_tow}")
@@ -1312,9 +1159,6 @@ test "a copy that stopped before it reached the count doesn't pass for a whole o
     expect run_command("trip history").stderr.contains("logbook.count")
   })
 }
-
-const uncounted = "haulbook: warning: logbook.count is missing or damaged, "
-  + "so entries may have been lost from the end of the log\n"
 
 const short_trip: List<Text> = [
   "new --tolerance 10",
@@ -1494,11 +1338,6 @@ test "amendments match a simple model" (requests: [Request; 12], stale_step: Ste
       }
     }
   })
-}
-
-// What a command printed, in the form that the model gives it.
-fn plain_lines(output: Str) -> List<Text> {
-  without_clock(output).lines().map(line => line.words().list().join(" "))
 }
 
 // Each kind of trip has all that the one before it does.
