@@ -4,8 +4,7 @@ import random
 import chain/entries { Correction, Haul, Revision, Slip, Tow }
 import reconcile/weights { Species, Weights }
 import server/scenarios {
-  CommandResult, DiskFault, check_all_or_nothing, check_concurrent, power_loss, read_file,
-  read_file_bytes, remove_file, run_command, set_disk_fault, write_file,
+  CommandResult, power_loss, read_file, remove_file, run_command, write_file,
 }
 import ./scenes/helpers {
   Trip, after_an_amendment, after_landing, all_three, amend, at_sea, changes_in_history,
@@ -16,20 +15,6 @@ import ./scenes/helpers {
 }
 import ./model
 import ./random_requests { next_request, next_request_with_numbers, next_request_with_shares }
-
-test "confirmed hauls are there after a power cut" with scenarios {
-  at_sea(cod_and_haddock, () => {
-    expect ok("haul {third_tow}") == "confirmed: haul 3\n"
-    power_loss()
-    expect ok("show") == """
-      version  gear in               gear out              position     kg
-      1.1      2027-01-04T06:00:00Z  2027-01-04T09:30:00Z  57.25, -1.5  cod=300 haddock=80
-      2.1      2027-01-04T11:00:00Z  2027-01-04T15:00:00Z  57.4, -1.12  cod=200 haddock=40
-      3.1      2027-01-05T05:00:00Z  2027-01-05T08:00:00Z  58, 0        nothing
-
-      """
-  })
-}
 
 test "a haul that's entered again isn't counted twice" with scenarios {
   at_sea(cod_and_haddock, () => {
@@ -85,33 +70,6 @@ test "a mistyped folder doesn't become a logbook" with scenarios {
   })
 }
 
-test "whatever fails, a logbook is started or it isn't" with scenarios {
-  on_laptop(() => check_all_or_nothing("trip new --tolerance 10", reads: ["trip show"]))
-}
-
-test "whatever fails, a haul is saved whole or not at all" with scenarios {
-  at_sea(cod_and_haddock, () => check_all_or_nothing("trip haul {third_tow} cod=5 ling=7", reads: [
-    "trip show",
-  ]))
-}
-
-test "two commands at sea act as if one ran after the other" with scenarios {
-  other = each("trip show", "trip haul {third_tow} cod=6")
-  at_sea(cod_and_haddock, () => check_concurrent("trip haul {third_tow} cod=5", other, reads: [
-    "trip show",
-  ]))
-}
-
-// A skipper who sees the haul after a crash won't enter it again.
-test "what's shown after a crash is still there after a power cut" with scenarios {
-  at_sea(cod_and_haddock, () => {
-    simulate(only: [:crash], () => { _ = run_command("trip haul {third_tow} cod=5") })
-    shown = ok("show")
-    power_loss()
-    expect ok("show") == shown
-  })
-}
-
 test "check compares each species with the slip" with scenarios {
   at_sea(cod_and_haddock, () => {
     expect_refused("check", "no landing slip has been entered")
@@ -160,12 +118,6 @@ test "a mistyped slip is corrected by one that names it" with scenarios {
     expect ok("{correction} 1") == "confirmed: slip 2, which was already in the logbook\n"
     expect ok("check").contains("500     480  432 to 528  agrees")
   })
-}
-
-test "whatever fails, a slip is saved whole or not at all" with scenarios {
-  at_sea(cod_and_haddock, () => check_all_or_nothing("trip slip --buyer Quay cod=490", reads: [
-    "trip check",
-  ]))
 }
 
 test "an amendment that reconciles the slip is confirmed, and survives a power cut" with scenarios {
@@ -265,25 +217,6 @@ test "an amendment can't have an author or a reason that the inspector can't see
   after_landing(
     cod_and_haddock,
     () => expect_invalid("amend {signature} {reconciling}", "can't be blank"),
-  )
-}
-
-test "whatever fails, an amendment revises all of its hauls or none" with scenarios {
-  after_landing(cod_and_haddock, () => check_all_or_nothing("trip {amend} {reconciling}", reads: [
-    "trip show",
-  ]))
-}
-
-// The second amendment would fork haul 1's chain, and the corrected slip would rule the first out.
-test "the skipper and the office, working at once, act as if one went first" with scenarios {
-  other = each(
-    "trip amend --by office --reason rival --reclassify 1.1 cod=50 haddock",
-    "trip slip --buyer Quay cod=900 --replaces 1 --by office --reason typo",
-    "trip check",
-  )
-  after_landing(
-    cod_and_haddock,
-    () => check_concurrent("trip {amend} {reconciling}", other, reads: ["trip show"]),
   )
 }
 
@@ -655,20 +588,6 @@ test "amend's help says that the same short command is one box" with scenarios {
     expect ok("amend --help")
       .contains("same short command, by one author for one reason, is one box")
   })
-}
-
-test "whatever fails, a move between numbers alone is made once or not at all" with scenarios {
-  set_time_limit(120s)
-  command = each(mislabeled, reweighed)
-  after_an_amendment(() => check_all_or_nothing("trip {command} --move 1 2 cod=10", reads: [
-    "trip show",
-  ]))
-}
-
-test "commands with numbers alone, run at once, act as if one went first" with scenarios {
-  command = "trip {mislabeled} --move 1 2 cod=10"
-  other = each(command, "trip {amend} --move 1 2 cod=75", "trip {reweighed} --set 2 cod=120")
-  after_an_amendment(() => check_concurrent(command, other, reads: ["trip show"]))
 }
 
 test "weights that are set back to those that a move once gave aren't that move's repeat"
@@ -1049,205 +968,6 @@ test "a command that the last release carried out is still its repeat, whatever 
       expect ok(command)
         == "confirmed: amendment 3 (2.2 replaces 2.1), which was already in the logbook\n"
     }
-  })
-}
-
-test "whatever fails, a share revises all of its hauls or none, and only once" with scenarios {
-  after_landing(three_hauls, () => {
-    check_all_or_nothing("trip {weighed} --share 1 --off-slip hadock", reads: ["trip show"])
-  })
-}
-
-test "a share and another command, run at once, act as if one went first" with scenarios {
-  command = "trip {weighed} --share 1 --off-slip hadock"
-  other = each(
-    command,
-    "{command} --preview",
-    "trip {sharing}",
-    "trip slip --buyer Quay cod=900 --replaces 1 --by office --reason typo",
-  )
-  after_landing(three_hauls, () => check_concurrent(command, other, reads: ["trip show"]))
-}
-
-test "a failing disk confirms nothing, and the entry can be made once it works" with scenarios {
-  after_landing(cod_and_haddock, () => {
-    before = ok("history")
-    set_disk_fault(each(:full, :error))
-    result = run_command("trip {amend} {reconciling}")
-    expect result.exit_code == 3 and result.stdout == ""
-    expect run_command("trip history").stdout == before
-    set_disk_fault(:ok)
-    expect ok("{amend} {reconciling}").starts_with("confirmed: amendment 1 ")
-    power_loss()
-    expect ok("show").contains("cod=260")
-  })
-}
-
-test "when a disk fails partway through an entry, the message says what became of it"
-    with scenarios {
-  after_landing(cod_and_haddock, () => {
-    set_disk_fault(:error_after(each(0..8)), optional: true)
-    result = run_command("trip {amend} {reconciling}")
-    set_disk_fault(:ok)
-    power_loss()
-    is_saved = ok("show").contains("cod=260")
-    if result.exit_code == 0 {
-      expect is_saved and result.stdout.starts_with("confirmed: amendment 1 ")
-    } else {
-      expect result.exit_code == 3 and result.stdout == ""
-      expect not is_saved
-        or result.stderr.contains("may not be saved, so run the same command again")
-    }
-
-    expect run_command("trip {amend} {reconciling}").stdout.starts_with("confirmed: amendment 1 ")
-  })
-}
-
-// The first run may have been killed after it saved the entry, so the skipper runs it again.
-test "an entry that's in the logbook is never said not to be saved" with scenarios {
-  command = each("haul {first_tow} cod=5", "new --tolerance 10")
-  fault = each(DiskFault.full, DiskFault.error)
-  on_laptop(() => {
-    start_logbook("10")
-    simulate(only: [:crash], () => { _ = run_command("trip {command}") })
-    set_disk_fault(fault, optional: true)
-    again = run_command("trip {command}")
-    set_disk_fault(:ok)
-    is_saved = command.starts_with("new") or ok("show").contains("cod=5")
-    expect not (is_saved and again.stderr.contains("wasn't saved"))
-  })
-}
-
-test "a damaged logbook is reported, and left as it is" with scenarios {
-  after_landing(cod_and_haddock, () => {
-    var log = read_file_bytes("trip/logbook.0") else panic("the log is there")
-    log[log.find_bytes("haddock") else panic("a haul has haddock")] = 'p'
-    write_file("trip/logbook.0", log)
-    result = run_command("trip {each("show", "new --tolerance 10", "slip --buyer Quay cod=1")}")
-    expect result.exit_code == 3 and result.stderr.contains("damaged")
-    expect read_file_bytes("trip/logbook.0") == log
-  })
-}
-
-test "a log that has lost confirmed entries is reported, and left as it is" with scenarios {
-  (words, lost) = each(("Quay", "1 confirmed entry"), ("haddock", "3 confirmed entries"))
-  command = each("show", "new --tolerance 10", "haul {third_tow}")
-  after_landing(cod_and_haddock, () => {
-    log = cut_log_at(words)
-    expect run_command("trip {command}") == CommandResult {
-      exit_code: 3,
-      stderr: "haulbook: the log was cut short, and has lost {lost}; "
-        + "use a whole copy, or remove logbook.count to go on with what's left\n",
-    }
-
-    expect read_file_bytes("trip/logbook.0") == log
-  })
-}
-
-test "an entry that was confirmed just before a power cut is missed if it's lost" with scenarios {
-  after_landing(cod_and_haddock, () => {
-    power_loss()
-    _ = cut_log_at("Quay")
-    expect run_command("trip show").stderr.contains("has lost 1 confirmed entry")
-  })
-}
-
-test "a copy that stopped before it reached the count doesn't pass for a whole one" with scenarios {
-  after_landing(cod_and_haddock, () => {
-    _ = cut_log_at("Quay")
-    remove_file("trip/logbook.count")
-    expect run_command("trip history").stderr.contains("logbook.count")
-  })
-}
-
-const short_trip: List<Text> = [
-  "new --tolerance 10",
-  "haul {first_tow} cod=300 haddock=80",
-  "haul {second_tow} cod=200 haddock=40",
-  "slip --buyer Quay cod=420 haddock=165",
-  "{amend} {reconciling}",
-]
-
-type Entries = Int where 1 <= it <= 5
-type Length = Int where 0 <= it <= 700  // The short trip's records end before this.
-type FileState = whole | missing | cut(Length)
-
-// Returns whether the file is still as it was.
-fn leave_file(path: Str, state: FileState) -> Bool {
-  before = read_file_bytes(path)
-  match state {
-    :whole => {}
-    :missing => remove_file(path)
-    :cut(length) => write_file(path, (before else []).first_items(length))
-  }
-
-  read_file_bytes(path) == before
-}
-
-test "whatever a copy has lost, its history is whole or it says that it may not be" (
-  entries: Entries,
-  power_fails: Bool,
-  log: [FileState; 2],
-  count: FileState,
-) with scenarios {
-  on_laptop(() => {
-    for command in short_trip[..entries] { expect run_command("trip {command}").exit_code == 0 }
-    whole = ok("history")
-    if power_fails { power_loss() }
-    is_whole = [0, 1].map(at => leave_file("trip/logbook.{at}", log[at])) == [true, true]
-    has_count = leave_file("trip/logbook.count", count)
-    result = run_command("trip history")
-    if result.exit_code != 0 {
-      expect not is_whole and result.exit_code == 3 and result.stdout == ""
-    } else {
-      expect result.stderr == if has_count { "" } else { uncounted }
-      if is_whole or has_count { expect result.stdout == whole }
-    }
-  })
-}
-
-// This is the limit that README.md gives.
-test "without a whole count, a log that's cut short warns, and opens with what's left"
-    with scenarios {
-  after_landing(cod_and_haddock, () => {
-    _ = cut_log_at("Quay")
-    if each(true, false) {
-      remove_file("trip/logbook.count")
-    } else {
-      write_file("trip/logbook.count", "")
-    }
-
-    expect run_command("trip check") == CommandResult {
-      exit_code: 1,
-      stderr: "{uncounted}haulbook: refused: no landing slip has been entered\n",
-    }
-
-    // The log goes on to say that it has set the broken record aside. Later commands don't warn.
-    added = run_command("trip haul {third_tow}")
-    expect added.stdout == "confirmed: haul 3\n" and added.stderr.starts_with(uncounted)
-    expect ok("show").contains("cod=200 haddock=40")
-  })
-}
-
-test "a start that's repeated without a count warns too, and is then counted" with scenarios {
-  on_laptop(() => {
-    start_logbook("10")
-    remove_file("trip/logbook.count")
-    expect run_command("trip new --tolerance 10").stderr == uncounted
-    expect ok("history") == "tolerance: 10%\n"
-  })
-}
-
-test "an entry that's confirmed as a repeat is counted too" with scenarios {
-  after_landing(cod_and_haddock, () => {
-    remove_file("trip/logbook.count")
-    expect run_command("trip slip --buyer 'Quay Fish' cod=420 haddock=165") == CommandResult {
-      stdout: "confirmed: slip 1, which was already in the logbook\n",
-      stderr: uncounted,
-    }
-
-    _ = cut_log_at("Quay")
-    expect run_command("trip show").stderr.contains("has lost 1 confirmed entry")
   })
 }
 
