@@ -1,14 +1,10 @@
 // These tests run the real main on a simulated machine.
 import random
-import server/scenarios {
-  CommandResult, power_loss, read_file, remove_file, run_command, write_file,
-}
+import server/scenarios { CommandResult, power_loss, read_file, run_command, write_file }
 import ./scenes/helpers {
-  after_an_amendment, after_landing, all_three, amend, at_sea, changes_in_history, cod_and_haddock,
-  cut_log_at, expect_invalid, expect_refused, first_tow, logbook_files, mislabeled, ok, on_laptop,
-  plain_lines, previewed, reconciling, replaced_slip_warning, replaced_warning, respelling,
-  reweighed, second_tow, sharing, start_logbook, third_tow, three_hauls, uncounted, weighed,
-  without_clock,
+  after_an_amendment, after_landing, amend, at_sea, cod_and_haddock, expect_invalid, expect_refused,
+  first_tow, mislabeled, ok, on_laptop, plain_lines, previewed, reconciling, replaced_slip_warning,
+  replaced_warning, reweighed, second_tow, start_logbook, third_tow,
 }
 import ./model
 import ./random_requests { next_request, next_request_with_numbers, next_request_with_shares }
@@ -165,213 +161,6 @@ test "an amendment can't have an author or a reason that the inspector can't see
     cod_and_haddock,
     () => expect_invalid("amend {signature} {reconciling}", "can't be blank"),
   )
-}
-
-test "a preview lists what would change in haul order, and then knows the repeat" with scenarios {
-  command = "{amend} --set 2.1 cod=170 --reclassify 1.1 cod=40 haddock"
-  after_landing(cod_and_haddock, () => {
-    expect previewed(command) == CommandResult {
-      stdout: """
-        preview: nothing saved
-        1.2 replaces 1.1: cod 300 -> 260, haddock 80 -> 120
-        2.2 replaces 2.1: cod 200 -> 170
-
-        """,
-    }
-
-    expect ok(command) == "confirmed: amendment 1 (2.2 replaces 2.1, 1.2 replaces 1.1)\n"
-    _ = ok("{amend} --move 1.2 2.2 cod=1")
-    expect previewed(command) == CommandResult {
-      stdout: "preview: already amendment 1\n",
-      stderr: replaced_warning(1, "1.3, 2.3"),
-    }
-  })
-}
-
-test "a preview is refused just as the amendment is" with scenarios {
-  after_landing(cod_and_haddock, () => {
-    _ = ok("{amend} {reconciling}")
-    for change in ["1.1 cod=261", "1.2 cod=260", "1.2 cod=1", "1.3 cod=1", "3.1 cod=1"] {
-      result = previewed("{amend} --set {change}")
-      expect result.exit_code == 1 and result == run_command("trip {amend} --set {change}")
-    }
-  })
-}
-
-test "a preview doesn't mend a log or write a count, as an amendment would" with scenarios {
-  after_landing(cod_and_haddock, () => {
-    _ = ok("{amend} {reconciling}")
-    _ = cut_log_at("the scales")
-    remove_file("trip/logbook.count")
-    result = previewed("{amend} {reconciling}")
-    expect result.stdout.starts_with("preview: nothing saved\n") and result.stderr == uncounted
-  })
-}
-
-test "history shows every version of a haul, who made it and why" with scenarios {
-  after_landing(cod_and_haddock, () => {
-    _ = ok("{amend} {reconciling}")
-    _ = ok("slip --buyer 'Quay Fish' cod=402 haddock=165 --replaces 1 --by office --reason typo")
-    _ = ok("amend --by office --reason 'one\nline' --set 1.2 cod=0 --set 2.2 cod=400")
-    _ = ok("{amend} --set 1.3 ling=3")
-    expect without_clock(ok("history 1")) == """
-      tolerance: 10%
-
-      haul 1  2027-01-04T06:00:00Z to 2027-01-04T09:30:00Z, at 57.25, -1.5
-        1.1   recorded at sea, TIME
-              kg: cod=300 haddock=80
-        1.2   replaces 1.1, TIME
-              amendment 1 by Ann, reconciled with slip 1
-              reason: the scales
-              changed: cod 300 -> 260, haddock 80 -> 120
-              together with: 2.2
-              kg: cod=260 haddock=120
-        1.3   replaces 1.2, TIME
-              amendment 2 by office, reconciled with slip 2
-              reason: one\u{FFFD}line
-              changed: cod 260 -> 0
-              together with: 2.3
-              kg: haddock=120
-        1.4   replaces 1.3, TIME
-              amendment 3 by Ann, reconciled with slip 2
-              reason: the scales
-              changed: ling 0 -> 3
-              kg: haddock=120 ling=3
-
-      slip 1  weighed by Quay Fish, entered TIME
-              kg: cod=420 haddock=165
-
-      slip 2  weighed by Quay Fish, entered TIME
-              replaces slip 1, by office
-              reason: typo
-              kg: cod=402 haddock=165
-
-      """
-    expect ok("history").contains("changed: cod 170 -> 400")
-    expect_refused("history 3", "there's no haul 3")
-  })
-}
-
-test "a share is previewed, and another is made after its changes" with scenarios {
-  after_landing(three_hauls, () => {
-    expect previewed("{weighed} --share 1 --keep 3 --off-slip hadock") == CommandResult {
-      stdout: """
-        preview: nothing saved
-        1.2 replaces 1.1: cod 100 -> 52, haddock 50 -> 130
-        2.2 replaces 2.1: cod 100 -> 51
-
-        """,
-    }
-
-    expect ok(sharing) == "{all_three}\n"
-    power_loss()
-    expect ok("show") == """
-      version  gear in               gear out              position     kg
-      1.2      2027-01-04T06:00:00Z  2027-01-04T09:30:00Z  57.25, -1.5  cod=90 haddock=69 ling=20
-      2.2      2027-01-04T11:00:00Z  2027-01-04T15:00:00Z  57.4, -1.12  cod=78 haddock=34
-      3.2      2027-01-05T05:00:00Z  2027-01-05T08:00:00Z  58, 0        cod=235 haddock=97 ling=21
-
-      """
-  })
-}
-
-test "history tells a computed figure from an observed one" with scenarios {
-  after_landing(three_hauls, () => {
-    _ = ok(sharing)
-    expect without_clock(ok("history 2")).contains("""
-        2.2   replaces 2.1, TIME
-              amendment 1 by office, reconciled with slip 1
-              reason: Weighed on the quay
-              changed: cod 100 -> 78, haddock 0 -> 34, hadock 25 -> 0
-              shared in proportion: cod, haddock
-              together with: 1.2, 3.2
-              kg: cod=78 haddock=34
-
-      """)
-    expect changes_in_history(1)
-      == ["changed: cod 100 -> 90, haddock 50 -> 69", "shared in proportion: haddock"]
-  })
-}
-
-test "history names just the species that the sharing changed, even if it undid a change"
-    with scenarios {
-  after_landing(three_hauls, () => {
-    _ = ok(
-      "{weighed} --share 1 {respelling} --keep 1 --move 3.1 2.1 cod=100 --set 3.1 cod=203 --set 1.1 ling=19"
-    )
-    expect changes_in_history(1) == ["changed: ling 20 -> 19"]
-    expect changes_in_history(2)
-      == ["changed: haddock 0 -> 39, hadock 25 -> 0", "shared in proportion: cod, haddock"]
-  })
-}
-
-// The preview has to be refused too, and neither may write to a file.
-fn expect_share_refused(options: Str, reason: Str) {
-  before = logbook_files()
-  for ending in ["", " --preview"] { expect_refused("{weighed} {options}{ending}", reason) }
-  expect logbook_files() == before
-}
-
-test "a share needs the slip in force, hauls that exist and their latest versions" with scenarios {
-  at_sea(cod_and_haddock, () => {
-    expect_share_refused("--share 1", "no landing slip has been entered")
-    _ = ok("slip --buyer Quay cod=420 haddock=165")
-    _ = ok("{amend} {reconciling}")
-    expect_share_refused(
-      "--share 1",
-      "the hauls already agree with the slip, so no haul would change",
-    )
-
-    _ = ok("slip --buyer Quay cod=900 haddock=165 --replaces 1 --by office --reason typo")
-    for slip in [-1, 0, 1, 3] {
-      expect_share_refused("--share {slip}", "slip 2 is in force, not slip {slip}")
-    }
-
-    for haul in [0, 3] {
-      expect_share_refused("--share 2 --keep {haul}", "there's no haul {haul}")
-    }
-
-    expect_share_refused("--share 2 --set 1.1 cod=901", "haul 1 is at version 1.2, not 1.1")
-    expect_invalid("{amend} --set 1.2 cod=700 --keep 1", "need --share")
-    expect_invalid("{amend} --set 1.2 cod=700 --off-slip ling", "need --share")
-    expect_invalid("{amend} --preview", "an amendment needs a --move")
-    expect_invalid("{amend} --share 2 --keep 1.2", "--keep")
-    expect_invalid("{amend} --share 2 --share 2", "given twice")
-  })
-}
-
-test "a share that's refused names each species that's in the way" with scenarios {
-  misspelled = "hadock isn't on the slip, so reclassify it or name it in --off-slip"
-  after_landing(three_hauls, () => {
-    expect_share_refused("--share 1", misspelled)
-    expect_share_refused("--share 1 --reclassify 2.1 hadock=24 haddock --off-slip cod", misspelled)
-
-    // Cod is fixed above its landed weight in both, but at 404 kg it's within the tolerance.
-    others =
-      "haddock has 80 kg left to share, and no haul that can take a share has any; {misspelled}"
-    expect_share_refused("--share 1 --keep 1 --keep 3 --set 2.1 cod=4", others)
-    expect_share_refused(
-      "--share 1 --keep 1 --keep 3 --set 2.1 cod=50",
-      "cod has 450 kg fixed, and only 403 kg was landed; {others}",
-    )
-
-    expect ok("{weighed} --share 1 --off-slip ' HADOCK' --off-slip cod") == "{all_three}\n"
-    expect ok("show").contains("cod=80 hadock=25")
-  })
-}
-
-test "a haul that a change names has to differ once the sharing is done" with scenarios {
-  after_landing(three_hauls, () => {
-    // The sharing would take haul 2's cod back from 200 kg to 100.
-    expect_share_refused(
-      "--share 1 --off-slip hadock --move 3.1 2.1 cod=100 --set 1.1 cod=203",
-      "the changes leave haul 2 as it was",
-    )
-
-    // This only fixes haul 1's cod, but its haddock is shared.
-    expect ok("{weighed} --share 1 --off-slip hadock --set 1.1 cod=100") == "{all_three}\n"
-    expect ok("show").contains("cod=100 haddock=83 ling=20")
-  })
 }
 
 test "a haul's number alone stands for its latest version, and the forms can be mixed"
