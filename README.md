@@ -232,5 +232,5 @@ Nothing catches someone who rewrites the files or puts back an older copy of the
 
 ## The code
 src/reconcile has the rules for weights and can't reach anything outside. src/chain has the chains
-of versions and their log on disk. The rest of src is the command, and src/model.tests is the model
+of versions and their log on disk. The rest of src is the command, and src/scenes/model.tests is the model
 that it's compared with.

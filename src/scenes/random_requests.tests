@@ -1,5 +1,5 @@
-// Draws requests for the model test. They follow the trip so far, so that many are accepted and the
-// rest only just miss.
+// Draws requests for random_trips.tests. They follow the trip so far, so that many are accepted and
+// the rest only just miss.
 import random { Rng }
 import ./model { Catch, Edit, Name, Request, Revised, Sharing, Signature, Slip, Trip }
 
