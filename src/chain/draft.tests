@@ -1,6 +1,5 @@
+import reconcile/weights { kg }
 import ./entries { Haul, Tow }
-
-fn kg(pairs: [(Species, Kg)]) -> Weights { Map.of_pairs(pairs) }
 
 fn first(haul: Int) -> Version { Version { haul, number: 1 } }
 

@@ -1,7 +1,5 @@
-import reconcile/weights { Kg, Weights }
+import reconcile/weights { Kg, cod }
 import ./entries { Amendment, Haul, Revision, Slip, Tow }
-
-fn cod(kg: Kg) -> Weights { Map.of_pairs([("cod", kg)]) }
 
 fn saved(event: Event) -> List<u8> { bytes.encode(Entry { recorded_at: Moment.epoch(), event }) }
 

@@ -1,7 +1,5 @@
-import reconcile/weights { Kg }
+import reconcile/weights { Kg, cod }
 import ./entries { Correction, Tow }
-
-fn cod(kg: Kg) -> Weights { Map.of_pairs([("cod", kg)]) }
 
 fn haul(hour: Int, weights: Weights) -> Event {
   gear_in = Moment.epoch() + 1h * hour

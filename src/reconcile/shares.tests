@@ -1,12 +1,11 @@
-fn kg(pairs: [(Species, Kg)]) -> Weights { Map.of_pairs(pairs) }
+import ./weights { cod, kg }
 
 fn keeping(hauls: [Int]) -> Fixed { Fixed { hauls: Set.of(hauls), figures: Set() } }
 
 // Shares out cod, with no tolerance.
 fn shared_cod(logged: [Kg], landed: Kg, kept: [Int] = []) -> List<Kg> {
-  hauls = logged.map(had => kg([("cod", had)]))
-  share_out(hauls, kg([("cod", landed)]), 0, keeping(kept), Set())
-    .map(weights => weight_of(weights, "cod"))
+  hauls = logged.map(had => cod(had))
+  share_out(hauls, cod(landed), 0, keeping(kept), Set()).map(weights => weight_of(weights, "cod"))
 }
 
 test "what's left over goes to the largest remainders, and on a tie to the lower haul" {
@@ -60,7 +59,7 @@ test "every species that's in the way is named" {
   panic("it was shared")
 }
 
-// The ticket's rule, a kilogram at a time.
+// The rule of the largest remainders, a kilogram at a time.
 fn plain_shares(logged: [Kg], landed: Kg) -> List<Kg> {
   var whole: i128 = 0
   for had in logged { whole += had }

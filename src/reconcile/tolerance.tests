@@ -1,4 +1,4 @@
-fn cod(kg: Kg) -> Weights { Map.of_pairs([("cod", kg)]) }
+import ./weights { cod }
 
 fn agrees(logged: Kg, landed: Kg, tolerance: Percent) -> Bool {
   disagreements([cod(logged)], cod(landed), tolerance).is_empty()
