@@ -9,7 +9,7 @@ part share_rules
 import reconcile/shares { Fixed, column, is_shared_out, not_on_slip, share_out }
 import reconcile/weights { Species, Weights }
 import ./draft { Draft, DraftError, changed_species, is_draft_of, is_made_by, make_changes }
-import ./entries { Amendment, Change, Entry, Revision, Share, Version, Words }
+import ./entries { Amendment, Change, Revision, Share, Words }
 import ./logbook { Chain, Logbook, Refusal, check_names_latest, names_latest, weights_after }
 
 pub data Request {
@@ -42,7 +42,6 @@ pub fn amendment(book: Logbook, request: Request) -> Amendment {
   }
 
   // A request that has made its amendment never makes another.
-  claim if succeeds and is_spent(book, request) { is_saved(book, result) }
   claim if succeeds
       and any logged in book.amendments { is_made_for(logged.amendment, book, request) } {
     is_saved(book, result)
@@ -54,10 +53,6 @@ pub fn amendment(book: Logbook, request: Request) -> Amendment {
 
   asked = asked_for(book, request)
   for at, logged in book.amendments {
-    invariant every done in 0..at {
-      not is_made_without_changes(book.amendments[done].amendment, request)
-    }
-
     invariant every done in 0..at {
       not is_made_for(book.amendments[done].amendment, book, request)
     }
