@@ -9,7 +9,7 @@ import chain/entries { Amendment, Change, Entry, Event }
 import chain/journal { Receipt, StorageError }
 import chain/logbook { Logbook, Refusal, holds, keeps_hauls }
 import chain/share
-import reconcile/shares { CannotShare }
+import reconcile/proportion { CannotShare }
 import reconcile/tolerance { all_agree, disagreements }
 import server/wal
 import ./arguments { AmendOptions, Arguments, Command }

@@ -4,7 +4,7 @@ import chain/draft { DraftError, changed_species }
 import chain/entries { Amendment, Event, Revision, Slip, Tow }
 import chain/journal { Receipt }
 import chain/logbook { Chain, Logbook, Refusal, Replacement }
-import reconcile/shares { CannotShare, Obstacle }
+import reconcile/proportion { CannotShare, Obstacle }
 import reconcile/tolerance { Comparison, Percent, compare }
 import reconcile/weights { Weights, species_in, total_of, weight_of }
 

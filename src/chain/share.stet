@@ -6,7 +6,7 @@ pub module
 
 part share_rules
 
-import reconcile/shares { Fixed, column, is_shared_out, not_on_slip, share_out }
+import reconcile/proportion { Fixed, column, is_shared_out, not_on_slip, share_out }
 import reconcile/weights { Species, Weights }
 import ./draft { Draft, DraftError, changed_species, is_draft_of, is_made_by, make_changes }
 import ./entries { Amendment, Change, Revision, Share, Words }

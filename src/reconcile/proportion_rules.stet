@@ -1,5 +1,5 @@
 // What sharing has to do, in exact arithmetic and in terms that share no code with it.
-part of shares
+part of proportion
 
 // Each haul's weight of one species.
 pub spec fn column(hauls: [Weights], species: Species) -> [Int] {

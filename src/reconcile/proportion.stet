@@ -1,7 +1,7 @@
 // Shares the landed weights among the hauls, in proportion to what each has.
 pub module
 
-part share_rules
+part proportion_rules
 
 import decimal
 import ./changes
