@@ -8,7 +8,7 @@ import chain/draft { DraftError }
 import chain/entries { Amendment, Change, Entry, Event }
 import chain/journal { Receipt, StorageError }
 import chain/logbook { Logbook, Refusal, holds, keeps_hauls }
-import chain/share
+import chain/share { ShareError }
 import reconcile/proportion { CannotShare }
 import reconcile/tolerance { all_agree, disagreements }
 import server/wal
@@ -280,6 +280,7 @@ fn main() -> u8 {
     return match e {
       Refusal(reason) => complain(refused, "refused: {report.refusal(reason)}")
       DraftError(problem) => complain(refused, "refused: {report.draft_error(problem)}")
+      ShareError(problem) => complain(refused, "refused: {report.share_error(problem)}")
       CannotShare(problem) => complain(refused, "refused: {report.cannot_share(problem)}")
       ListedTwice(_) => cli.report(cli.invalid("haulbook", "a species is listed twice"))
       StorageError(problem) => complain(storage_failed, storage_message(problem))

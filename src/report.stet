@@ -4,6 +4,7 @@ import chain/draft { DraftError, changed_species }
 import chain/entries { Amendment, Event, Revision, Slip, Tow }
 import chain/journal { Receipt }
 import chain/logbook { Chain, Logbook, Refusal, Replacement }
+import chain/share { ShareError }
 import reconcile/proportion { CannotShare, Obstacle }
 import reconcile/tolerance { Comparison, Percent, compare }
 import reconcile/weights { Weights, species_in, total_of, weight_of }
@@ -80,6 +81,11 @@ pub fn draft_error(problem: DraftError) -> Text {
     :bad_weight(haul, :too_little(species, has)) => "haul {haul} has only {has} kg of {species}"
     :bad_weight(haul, :too_much(species)) => "haul {haul} would have too much {species} to count"
     :unchanged(haul) => "the changes leave haul {haul} as it was"
+  }
+}
+
+pub fn share_error(problem: ShareError) -> Text {
+  match problem {
     :not_in_force(slip, in_force) => "slip {in_force} is in force, not slip {slip}"
     :nothing_to_share => "the hauls already agree with the slip, so no haul would change"
   }

@@ -18,8 +18,6 @@ pub type DraftError =
   | same_species(Species)
   | bad_weight(haul: Int, changes.WeightError)
   | unchanged(haul: Int)
-  | not_in_force(slip: Int, in_force: Int)
-  | nothing_to_share
 
 // The new versions so far, by their haul's number.
 pub type Draft = Map<Int, Revision>

@@ -21,6 +21,8 @@ pub data Request {
   off_slip: List<Species>,
 }
 
+pub type ShareError = not_in_force(slip: Int, in_force: Int) | nothing_to_share
+
 // Returns the amendment that this request has already made, or else a new one.
 pub fn amendment(book: Logbook, request: Request) -> Amendment {
   // Whether it's new or a repeat, it records this request.
@@ -178,7 +180,7 @@ fn new_amendment(book: Logbook, request: Request, asked: Share) -> Amendment {
   }
 
   in_force = book.slips.last() else fail Refusal.not_landed
-  if asked.slip != book.slips.size { fail DraftError.not_in_force(asked.slip, book.slips.size) }
+  if asked.slip != book.slips.size { fail ShareError.not_in_force(asked.slip, book.slips.size) }
   check_names_latest(book.hauls, asked.changed)
   for haul in asked.kept {
     if not 1 <= haul <= book.hauls.size { fail Refusal.no_such_haul(haul) }
@@ -196,7 +198,7 @@ fn new_amendment(book: Logbook, request: Request, asked: Share) -> Amendment {
     column(weights_after(book.hauls, revisions), species) == column(shared, species)
   }
 
-  if revisions.is_empty() { fail DraftError.nothing_to_share }
+  if revisions.is_empty() { fail ShareError.nothing_to_share }
   share = Share { ..asked, off_slip: not_on_slip(changed, landed) }
   Amendment { by: request.by, reason: request.reason, revisions, share, given: request.changes }
 }
