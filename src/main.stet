@@ -259,17 +259,6 @@ fn check_logbook(book: Logbook) -> Outcome {
   }
 }
 
-fn storage_message(problem: StorageError) -> Text {
-  match problem {
-    :no_logbook => "this folder has no logbook, or lacks one of its two files"
-    :cut_short(lost) => "the log was cut short, and has lost {lost.with_noun("confirmed entry", "confirmed entries")}; "
-      + "use a whole copy, or remove {journal.count_name} to go on with what's left"
-    :cannot_open(why) => "the logbook can't be opened: {why}"
-    :not_saved(why) => "the entry wasn't saved: {why}"
-    :maybe_saved(why) => "the entry may not be saved, so run the same command again: {why}"
-  }
-}
-
 fn complain(exit_code: u8, message: Str) -> u8 {
   io.report(exit_code, "haulbook: {system.unquoted_line(message)}")
 }
@@ -283,7 +272,7 @@ fn main() -> u8 {
       ShareError(problem) => complain(refused, "refused: {report.share_error(problem)}")
       CannotShare(problem) => complain(refused, "refused: {report.cannot_share(problem)}")
       ListedTwice(_) => cli.report(cli.invalid("haulbook", "a species is listed twice"))
-      StorageError(problem) => complain(storage_failed, storage_message(problem))
+      StorageError(problem) => complain(storage_failed, report.storage_error(problem))
     }
   }
 

@@ -2,7 +2,7 @@
 import unicode
 import chain/draft { DraftError, changed_species }
 import chain/entries { Amendment, Event, Revision, Slip, Tow }
-import chain/journal { Receipt }
+import chain/journal { Receipt, StorageError }
 import chain/logbook { Chain, Logbook, Refusal, Replacement }
 import chain/share { ShareError }
 import reconcile/proportion { CannotShare, Obstacle }
@@ -103,6 +103,17 @@ fn obstacle(found: Obstacle) -> Text {
       "{species} has {left} kg left to share, and no haul that can take a share has any"
     :not_on_slip(species) =>
       "{species} isn't on the slip, so reclassify it or name it in --off-slip"
+  }
+}
+
+pub fn storage_error(problem: StorageError) -> Text {
+  match problem {
+    :no_logbook => "this folder has no logbook, or lacks one of its two files"
+    :cut_short(lost) => "the log was cut short, and has lost {lost.with_noun("confirmed entry", "confirmed entries")}; "
+      + "use a whole copy, or remove {journal.count_name} to go on with what's left"
+    :cannot_open(why) => "the logbook can't be opened: {why}"
+    :not_saved(why) => "the entry wasn't saved: {why}"
+    :maybe_saved(why) => "the entry may not be saved, so run the same command again: {why}"
   }
 }
 
