@@ -7,7 +7,7 @@ import system
 import chain/draft { DraftError }
 import chain/entries { Amendment, Change, Entry, Event }
 import chain/journal { Receipt, StorageError }
-import chain/logbook { Logbook, Refusal, holds, keeps_hauls }
+import chain/logbook { Logbook, Refusal, Replacement, holds, keeps_hauls }
 import chain/share { ShareError }
 import reconcile/proportion { CannotShare }
 import reconcile/tolerance { all_agree, disagreements }
@@ -23,7 +23,7 @@ const disagrees: u8 = 1
 const storage_failed: u8 = 3
 const output_lost: u8 = 4
 
-data Outcome { output: Text, warning: Text? = none, exit_code: u8 = 0 }
+data Outcome { output: Text, replacement: Replacement? = none, exit_code: u8 = 0 }
 
 // Whatever commands are added, their entries only reach the log by way of the journal's checks.
 claim never uses journal.append except [journal.create, journal.record]
@@ -125,10 +125,7 @@ fn run(folder: Path, command: Command) -> Outcome {
 }
 
 fn confirm(receipt: Receipt) -> Outcome {
-  Outcome {
-    output: report.confirmation(receipt),
-    warning: receipt.replacement.map(by => report.replaced(receipt.event, receipt.number, by)),
-  }
+  Outcome { output: report.confirmation(receipt), replacement: receipt.replacement }
 }
 
 fn amendment(book: Logbook, options: AmendOptions) -> Amendment {
@@ -236,7 +233,7 @@ fn preview(book: Logbook, options: AmendOptions) -> Outcome {
   if book.number_of(event) is some(number) {
     return Outcome {
       output: report.preview_of_repeat(number),
-      warning: book.replacement(event, number).map(by => report.replaced(event, number, by)),
+      replacement: book.replacement(event, number),
     }
   }
 
@@ -277,7 +274,9 @@ fn main() -> u8 {
   }
 
   // A log's line would be cut short, and this one may name every haul.
-  if outcome.warning is some(warning) { io.print_error("haulbook: warning: {warning}") }
+  if outcome.replacement is some(replacement) {
+    io.print_error("haulbook: warning: {report.replaced(replacement)}")
+  }
 
   io.write_stdout(outcome.output) catch e {
     return complain(output_lost, "the command was carried out, but its output was lost: {e}")

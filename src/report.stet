@@ -1,7 +1,7 @@
 // What the commands print.
 import unicode
 import chain/draft { DraftError, changed_species }
-import chain/entries { Amendment, Event, Revision, Slip, Tow }
+import chain/entries { Amendment, Revision, Slip, Tow }
 import chain/journal { Receipt, StorageError }
 import chain/logbook { Chain, Logbook, Refusal, Replacement }
 import chain/share { ShareError }
@@ -38,17 +38,17 @@ pub fn preview(book: Logbook, amendment: Amendment) -> Text {
 pub fn preview_of_repeat(number: Int) -> Text { "preview: already amendment {number}\n" }
 
 // The warning for a repeat whose figures are no longer those in force.
-pub fn replaced(event: Event, number: Int, replacement: Replacement) -> Text {
+pub fn replaced(replacement: Replacement) -> Text {
   "nothing changes, and " + match replacement {
-    :slip(in_force) => "slip {number} has since been replaced; "
+    :slip(number, in_force) => "slip {number} has since been replaced; "
       + "slip {in_force} is in force, so to correct it, give --replaces {in_force}"
-    :versions(latest) => "what amendment {number} made has since been replaced "
-      + "(now at {latest.map(version => "{version}").join(", ")}); {how_to_amend_anew(event)}"
+    :amendment(number, is_share, latest) => "what amendment {number} made has since been replaced "
+      + "(now at {latest.map(version => "{version}").join(", ")}); {how_to_amend_anew(is_share)}"
   }
 }
 
-fn how_to_amend_anew(event: Event) -> Str {
-  if event is :amendment(amendment) and amendment.share is not none {
+fn how_to_amend_anew(is_share: Bool) -> Str {
+  if is_share {
     "to share anew, give another reason, the slip in force, and any hauls' latest versions"
   } else {
     "to make the change anew, give the latest versions in full, or numbers alone and another reason"

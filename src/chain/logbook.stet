@@ -165,24 +165,37 @@ pub fn Logbook.number_of(self, event: Event) -> Int? {
   (try index) + 1
 }
 
-// What has taken the place of a slip, or of versions that an amendment made.
-pub type Replacement = slip(in_force: Int) | versions(latest: List<Version>)
+// A slip or an amendment whose figures are no longer those in force, and what has taken their
+// place.
+pub type Replacement =
+  | slip(number: Int, in_force: Int)
+  | amendment(number: Int, is_share: Bool, latest: List<Version>)
 
 // Returns none if all that this entry made is still in force. A haul made at sea always stands.
 pub fn Logbook.replacement(self, event: Event, number: Int) -> Replacement? {
-  claim if result is some(:versions(latest)) { not latest.is_empty() }
+  claim if result is some(:amendment(replaced, is_share, latest)) {
+    replaced == number
+      and not latest.is_empty()
+      and event is :amendment(amendment)
+      and is_share == (amendment.share is not none)
+  }
+
   claim match event {
     :start(_) | :haul(_) => result is none
-    :slip(_) => if number < @slips.size { result == :slip(@slips.size) } else { result is none }
+    :slip(_) => if number < @slips.size {
+      result == :slip(number, @slips.size)
+    } else {
+      result is none
+    }
     :amendment(amendment) => every version: Version {
-      (result is some(:versions(latest)) and latest.has(version))
+      (result is some(:amendment(_, _, latest)) and latest.has(version))
         == supersedes(version, amendment, @hauls)
     }
   }
 
   match event {
     :start(_) | :haul(_) => none
-    :slip(_) => if number < @slips.size { :slip(@slips.size) } else { none }
+    :slip(_) => if number < @slips.size { :slip(number, @slips.size) } else { none }
     :amendment(amendment) => {
       var latest = List<Version>()
       for at, chain in @hauls {
@@ -196,7 +209,7 @@ pub fn Logbook.replacement(self, event: Event, number: Int) -> Replacement? {
         }
       }
 
-      if latest.is_empty() { none } else { :versions(latest) }
+      if latest.is_empty() { none } else { :amendment(number, amendment.share is not none, latest) }
     }
   }
 }
