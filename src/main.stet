@@ -5,25 +5,23 @@ import cli
 import io
 import system
 import chain/draft { DraftError }
-import chain/entries { Amendment, Change, Entry, Event }
+import chain/entries { Event }
 import chain/journal { Receipt, StorageError }
-import chain/logbook { Logbook, Refusal, Replacement, holds, keeps_hauls }
+import chain/logbook { Logbook, Refusal }
 import chain/share { ShareError }
 import reconcile/proportion { CannotShare }
 import reconcile/tolerance { all_agree, disagreements }
 import server/wal
+import ./amending
 import ./arguments { AmendOptions, Arguments, Command }
 import ./history
-import ./naming
-import ./report
+import ./report { Outcome }
 import ./spelling { ListedTwice }
 
 const refused: u8 = 1
 const disagrees: u8 = 1
 const storage_failed: u8 = 3
 const output_lost: u8 = 4
-
-data Outcome { output: Text, replacement: Replacement? = none, exit_code: u8 = 0 }
 
 // Whatever commands are added, their entries only reach the log by way of the journal's checks.
 claim never uses journal.append except [journal.create, journal.record]
@@ -54,7 +52,7 @@ spec fn is_asked_for(command: Command, event: Event) -> Bool {
       and event == :slip(meant)
       and given == options
       and journal.was_opened(book)
-    :amend(options) => last amendment(book, given) returned drafted
+    :amend(options) => last amending.amendment(book, given) returned drafted
       and identical(Event.amendment(drafted), event)
       and was_looked_up(given, options, book)
       and journal.was_opened(book)
@@ -90,7 +88,7 @@ fn run(folder: Path, command: Command) -> Outcome {
   }
 
   // A preview is of the logbook that was read, and takes none of the steps that change a file.
-  claim before preview(previewed, given) {
+  claim before amending.preview(previewed, given) {
     command is :amend(options)
       and was_looked_up(given, options, previewed)
       and last journal.read returned book
@@ -113,10 +111,10 @@ fn run(folder: Path, command: Command) -> Outcome {
     :slip(options) => confirm(journal.record(folder, book => :slip(spelling.slip(book, options))))
     :amend(options) if options.preview => {
       book = journal.read(folder)
-      preview(book, spelling.amend_options(book, options))
+      amending.preview(book, spelling.amend_options(book, options))
     }
     :amend(options) => confirm(journal.record(folder, book => {
-      :amendment(amendment(book, spelling.amend_options(book, options)))
+      :amendment(amending.amendment(book, spelling.amend_options(book, options)))
     }))
     :check => check_logbook(journal.read(folder))
     :show => Outcome { output: report.hauls(journal.read(folder)) }
@@ -126,120 +124,6 @@ fn run(folder: Path, command: Command) -> Outcome {
 
 fn confirm(receipt: Receipt) -> Outcome {
   Outcome { output: report.confirmation(receipt), replacement: receipt.replacement }
-}
-
-fn amendment(book: Logbook, options: AmendOptions) -> Amendment {
-  claim if succeeds { result.by == options.by and result.reason == options.reason }
-  claim if succeeds {
-    changes = naming.changes_in_full(book, options)
-    if options.share_request(changes) is some(request) {
-      identical(result, share.amendment(book, request))
-    } else {
-      result.share is none and identical(result.revisions, draft.revise(book, changes))
-    }
-  }
-
-  // A new amendment has the figures that the latest versions give, and saves the changes that it
-  // was given. A rerun is never new.
-  claim if succeeds and every number: Int { not holds(book, Event.amendment(result), number) } {
-    changes = naming.changes_in_full(book, options)
-    naming.are_in_full(changes, options, book, none)
-      and naming.is_rerun(result, book, options, changes)
-      and result.given == changes
-  }
-
-  claim every changes: List<Change> {
-    if succeeds and any logged in book.amendments {
-      naming.is_rerun(logged.amendment, book, options, changes)
-    } {
-      any logged in book.amendments { logged.amendment.matches(result) }
-    }
-  }
-
-  changes = naming.changes_in_full(book, options)
-  if options.share_request(changes) is some(request) { return share.amendment(book, request) }
-  revisions = draft.revise(book, changes)
-  prove every logged in book.amendments {
-    if naming.is_rerun(logged.amendment, book, options, changes) {
-      logged.amendment.revisions == revisions
-    }
-  } by {
-    draft.only_one_draft(revisions, logged.amendment.revisions, book, changes)
-  }
-
-  Amendment { by: options.by, reason: options.reason, revisions, given: changes }
-}
-
-// Adds an amendment as the amend command does, then any other entries, and drafts it again. Nothing
-// calls this: it's here for its claim.
-pub fn is_amended_once(
-  book: Logbook,
-  options: AmendOptions,
-  recorded_at: Moment,
-  later: [Entry],
-) -> ProofOnly<Bool> {
-  // However it names its hauls, the second draft is an amendment that's already there.
-  claim if succeeds { result }
-
-  changes = naming.changes_in_full(book, options)
-  first = amendment(book, options)
-  if book.number_of(:amendment(first)) is not none { return proof_only(true) }
-  var amended = copy book
-  spec added = first
-  number = amended.add(Entry { recorded_at, event: :amendment(first) })
-  for entry in later {
-    // The amendment stays, and so do the versions that it was drafted from.
-    invariant keeps_hauls(book.hauls, amended.hauls)
-    invariant 1 <= number <= amended.amendments.size
-      and identical(amended.amendments[number - 1].amendment, added)
-
-    _ = amended.add(entry) catch _ { continue }
-  }
-
-  proof draft.draft_lasts(added.share?.changed else added.revisions, book, amended, changes)
-  prove naming.is_rerun(amended.amendments[number - 1].amendment, amended, options, changes)
-  again = amendment(amended, options)
-  proof_only(amended.number_of(:amendment(again)) is not none)
-}
-
-// Takes the steps that `journal.record` does, but adds the amendment only to a copy in memory.
-fn preview(book: Logbook, options: AmendOptions) -> Outcome {
-  claim before amendment(of, given) { identical(of, book) and identical(given, options) }
-
-  // It shows the amendment that was drafted, once the rules have accepted it into this logbook.
-  claim before report.preview(of, shown) {
-    identical(of, book)
-      and last amendment returned made
-      and identical(made, shown)
-      and Logbook.add returned _
-  }
-
-  claim before Logbook.add(of, entry) {
-    identical(of, book)
-      and last amendment returned made
-      and identical(entry.event, Event.amendment(made))
-      and every number: Int { not holds(book, entry.event, number) }
-  }
-
-  claim before report.preview_of_repeat(number) {
-    last amendment returned made and holds(book, Event.amendment(made), number)
-  }
-
-  // It's refused just when one of those steps refuses.
-  claim fails == (amendment failed _ or Logbook.add failed _)
-
-  drafted = amendment(book, options)
-  event = Event.amendment(drafted)
-  if book.number_of(event) is some(number) {
-    return Outcome {
-      output: report.preview_of_repeat(number),
-      replacement: book.replacement(event, number),
-    }
-  }
-
-  var trial = copy book
-  _ = trial.add(Entry { recorded_at: Moment.epoch(), event })  // The time decides nothing.
-  Outcome { output: report.preview(book, drafted) }
 }
 
 fn check_logbook(book: Logbook) -> Outcome {

@@ -9,6 +9,9 @@ import reconcile/proportion { CannotShare, Obstacle }
 import reconcile/tolerance { Comparison, Percent, compare }
 import reconcile/weights { Weights, species_in, total_of, weight_of }
 
+// What a command that wasn't refused has to say. It warns of a `replacement`.
+pub data Outcome { output: Text, replacement: Replacement? = none, exit_code: u8 = 0 }
+
 pub fn started(tolerance: Percent) -> Text {
   "confirmed: a logbook with a tolerance of {percent(tolerance)}\n"
 }
