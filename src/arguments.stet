@@ -71,10 +71,10 @@ pub data AmendOptions {
 
 pub type ChangeOption =
   // move weight between hauls: 1.1 2.1 cod=40, or 1 2 cod=40 for their latest versions
-  | move(Name, Name, Weight)
+  | move(VersionName, VersionName, Weight)
   // correct a species: 1.1 cod=40 haddock, or 1 cod=40 haddock
-  | reclassify(Name, Weight, NewSpecies)
-  | set(Name, Weight)  // correct a weight: 1.1 cod=260, or 1 cod=260
+  | reclassify(VersionName, Weight, NewSpecies)
+  | set(VersionName, Weight)  // correct a weight: 1.1 cod=260, or 1 cod=260
 
 pub Arguments is cli.Cli { folder as "FOLDER", command as "COMMAND" }
 pub NewOptions is cli.Cli { tolerance as "--tolerance PERCENT" }
@@ -139,7 +139,7 @@ pub fn AmendOptions.respelled(self, spell: fn(Str) -> Species) -> AmendOptions {
   }
 }
 
-pub fn ChangeOption.names(self) -> List<Name> {
+pub fn ChangeOption.names(self) -> List<VersionName> {
   match self {
     :move(source, target, _) => [source, target]
     :reclassify(name, _, _) | :set(name, _) => [name]
@@ -147,22 +147,22 @@ pub fn ChangeOption.names(self) -> List<Name> {
 }
 
 // A version as it was typed, which may be its haul's number alone.
-pub data Name { haul: Int, number: Int? }
+pub data VersionName { haul: Int, number: Int? }
 
-pub Name is Shown {
+pub VersionName is Shown {
   fn text(self) -> Text {
     if @number is some(number) { "{@haul}.{number}" } else { "{@haul}" }
   }
 }
 
-pub Name is FromText {
+pub VersionName is FromText {
   misfit = "must be a haul and its version, as in 3.1, or a haul alone, as in 3"
 
-  fn read(text: Str) -> Name? {
+  fn read(text: Str) -> VersionName? {
     (digits, after_dot) = text.cut('.')
     haul = try digits.parse_digits(10)
-    number = after_dot else return Name { haul, number: none }
-    Name { haul, number: try number.parse_digits(10) }
+    number = after_dot else return VersionName { haul, number: none }
+    VersionName { haul, number: try number.parse_digits(10) }
   }
 }
 

@@ -8,7 +8,7 @@ import reconcile/weights { Species, Weights }
 import ./arguments {
   AmendOptions, HaulOptions, SlipOptions, Weight, earlier_spelling, todays_spelling,
 }
-import ./naming
+import ./versions
 
 pub type ListedTwice {}
 
@@ -81,5 +81,5 @@ pub fn amend_options(book: Logbook, options: AmendOptions) -> AmendOptions {
   // If an earlier release carried this command out, it goes on meaning what it did then. Otherwise
   // its rerun would be counted again, under another spelling.
   earlier = options.respelled(typed => earlier_spelling(typed))
-  if earlier != meant and naming.reruns_older_amendment(book, earlier) { earlier } else { meant }
+  if earlier != meant and versions.reruns_older_amendment(book, earlier) { earlier } else { meant }
 }

@@ -1,9 +1,14 @@
 // What the versions that a command names have to be, in terms that share no code with it.
-part of naming
+part of versions
 
 // Whether a name stands for this version: the one that an earlier amendment replaced, or with none,
 // the one that was typed or else the latest.
-pub spec fn is_meant(version: Version, name: Name, book: Logbook, earlier: Amendment?) -> Bool {
+pub spec fn is_meant(
+  version: Version,
+  name: VersionName,
+  book: Logbook,
+  earlier: Amendment?,
+) -> Bool {
   version.haul == name.haul
     and (name.number else version.number) == version.number
     and if earlier is some(made) {
@@ -50,7 +55,7 @@ pub spec fn are_in_full(
     and every at in 0..changes.size { is_in_full(changes[at], options.changes[at], book, earlier) }
 }
 
-pub spec fn is_missing(name: Name, book: Logbook) -> Bool {
+pub spec fn is_missing(name: VersionName, book: Logbook) -> Bool {
   name.number is none and not 1 <= name.haul <= book.hauls.size
 }
 

@@ -3,13 +3,13 @@
 // That's the latest, unless the command has been carried out already. Its own amendment has then
 // moved the latest on, so it goes on meaning the versions that it replaced, and is known as a
 // repeat.
-part naming_rules
+part versions_rules
 
 import chain/draft { changes_each_haul, is_made_by }
 import chain/entries { Amendment, Change, Revision, Version }
 import chain/logbook { Logbook, Refusal }
 import chain/share
-import ./arguments { AmendOptions, ChangeOption, Name }
+import ./arguments { AmendOptions, ChangeOption, VersionName }
 
 // The command's changes, with every version in full.
 pub fn changes_in_full(book: Logbook, options: AmendOptions) -> List<Change> {
@@ -58,7 +58,7 @@ fn as_rerun(
   book: Logbook,
   earlier: Amendment,
   options: AmendOptions,
-  names: [Name],
+  names: [VersionName],
 ) -> List<Change>? {
   proved require names == options.changes.flat_map(option => option.names())
   claim if result is some(again) { is_rerun(earlier, book, options, again) }
@@ -73,7 +73,7 @@ fn as_rerun(
 }
 
 // Whether an amendment replaced a version that this name could stand for.
-fn replaces(earlier: Amendment, name: Name) -> Bool {
+fn replaces(earlier: Amendment, name: VersionName) -> Bool {
   revision = earlier.revisions.get(name.haul) else return false
   (name.number else revision.replaces) == revision.replaces
 }
@@ -128,7 +128,7 @@ fn in_full(option: ChangeOption, book: Logbook, earlier: Map<Int, Revision>) -> 
   }
 }
 
-fn version(name: Name, book: Logbook, earlier: Map<Int, Revision>) -> Version {
+fn version(name: VersionName, book: Logbook, earlier: Map<Int, Revision>) -> Version {
   number = name.number
     else earlier.get(name.haul)?.replaces
     else book.hauls[name.haul - 1].latest_version()
