@@ -5,6 +5,7 @@ import chain/entries { Change, Correction, Haul, Latitude, Longitude, Slip, Tow,
 import chain/share
 import reconcile/tolerance { Percent }
 import reconcile/weights { Kg, Species, Weights }
+import ./spelling
 
 // Keeps one fishing trip's logbook in FOLDER. Weights are whole kilograms, as in cod=120.
 pub data Arguments { folder: cli.File, command: Command }
@@ -125,20 +126,6 @@ pub fn AmendOptions.share_request(self, changes: [Change]) -> share.Request? {
   }
 }
 
-// Gives each name the species that `spell` makes of it as it was typed.
-pub fn AmendOptions.respelled(self, spell: fn(Str) -> Species) -> AmendOptions {
-  AmendOptions {
-    ..self,
-    changes: @changes.map(option => match option {
-      :move(source, target, weight) => ChangeOption.move(source, target, weight.respelled(spell))
-      :reclassify(name, weight, right) =>
-        :reclassify(name, weight.respelled(spell), right.respelled(spell))
-      :set(name, weight) => :set(name, weight.respelled(spell))
-    }),
-    off_slip: @off_slip.map(name => name.respelled(spell)),
-  }
-}
-
 pub fn ChangeOption.names(self) -> List<VersionName> {
   match self {
     :move(source, target, _) => [source, target]
@@ -170,10 +157,6 @@ pub VersionName is FromText {
 // spelling.stet).
 pub data SpeciesName { typed: Text, species: Species }
 
-fn SpeciesName.respelled(self, spell: fn(Str) -> Species) -> SpeciesName {
-  SpeciesName { ..self, species: spell(@typed) }
-}
-
 pub SpeciesName is Shown {
   fn text(self) -> Text { @species }
 }
@@ -182,7 +165,8 @@ pub SpeciesName is FromText {
   misfit = "must be a species, as in haddock"
 
   fn read(text: Str) -> SpeciesName? {
-    SpeciesName { typed: text, species: try read_species(text) }
+    if text.chars.any(c => c == '=' or c.is_unsafe_to_print()) { return none }
+    SpeciesName { typed: text, species: try Species.of(spelling.todays_spelling(text)) }
   }
 }
 
@@ -190,14 +174,10 @@ pub SpeciesName is FromText {
 pub type NewSpecies = SpeciesName
   where not it.species.starts_with("-"), "needs a new species, which can't begin with -"
 
-pub data Weight { typed: Text, species: Species, kg: Kg }
-
-fn Weight.respelled(self, spell: fn(Str) -> Species) -> Weight {
-  Weight { ..self, species: spell(@typed) }
-}
+pub data Weight { name: SpeciesName, kg: Kg }
 
 pub Weight is Shown {
-  fn text(self) -> Text { "{@species}={@kg}" }
+  fn text(self) -> Text { "{@name}={@kg}" }
 }
 
 pub Weight is FromText {
@@ -206,45 +186,19 @@ pub Weight is FromText {
   fn read(text: Str) -> Weight? {
     (name, digits) = text.cut('=')
     kg = try Kg.of(try (try digits).parse_digits(10))
-    Weight { typed: name, species: try read_species(name), kg }
+    Weight { name: try SpeciesName.read(name), kg }
   }
-}
-
-fn read_species(name: Str) -> Species? {
-  if name.chars.any(c => c == '=' or c.is_unsafe_to_print()) { return none }
-  Species.of(todays_spelling(name))
-}
-
-// "SEA BASS" on a slip has to meet "Sea bass" in a haul, whatever spaces or invisible characters
-// were pasted with it. So a species is kept in one spelling.
-pub fn todays_spelling(name: Str) -> Text { with_one_i(earlier_spelling(name)) }
-
-// What a name meant before names were looked up in the logbook. Reruns of the commands that were
-// given then depend on this, so it mustn't change.
-pub fn earlier_spelling(name: Str) -> Text {
-  visible = unicode.split_where(name, c => unicode.is_default_ignorable(c)).join("")
-  unicode.name_key(unicode.words(visible).join(" "))
-}
-
-// Turkish pairs I with ı and İ with i, and other languages pair I with i, so all four are kept as
-// i. In lower case, İ has become an i with a dot among its marks.
-fn with_one_i(lower_case: Str) -> Text {
-  var kept = "", is_on_i = false
-  for c in unicode.nfd(lower_case).chars {
-    if unicode.category(c) != :nonspacing_mark { is_on_i = c is 'i' | 'ı' }
-    if not (is_on_i and c == '\u{307}') {
-      kept.push_char(if c == 'ı' { 'i' } else { c })
-    }
-  }
-
-  unicode.nfc(kept)
 }
 
 // Every release has saved names as `name_key` leaves them. One that's typed like that may be a
 // species of its own in an older logbook, so it's tested again once the logbook has been read.
 fn names_each_once(weights: [Weight]) -> Bool {
   names = weights.map(weight => {
-    if unicode.name_key(weight.typed) == weight.typed { weight.typed } else { weight.species }
+    if unicode.name_key(weight.name.typed) == weight.name.typed {
+      weight.name.typed
+    } else {
+      weight.name.species
+    }
   })
 
   Set.of(names).size == weights.size

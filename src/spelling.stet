@@ -1,16 +1,40 @@
-// Works out which species a typed name means.
+// How a species is spelled, and which species a typed name means.
 //
 // An older release may have saved a species in a spelling that isn't today's, or in several.
 // Nothing recorded is respelled or merged, so it's the names that are typed which have to meet it.
+import unicode
 import chain/entries { Event, Haul, Slip }
 import chain/logbook { Logbook }
 import reconcile/weights { Species, Weights }
-import ./arguments {
-  AmendOptions, HaulOptions, SlipOptions, Weight, earlier_spelling, todays_spelling,
-}
+import ./arguments { AmendOptions, HaulOptions, ChangeOption, SlipOptions, SpeciesName, Weight }
 import ./versions
 
 pub type ListedTwice {}
+
+// "SEA BASS" on a slip has to meet "Sea bass" in a haul, whatever spaces or invisible characters
+// were pasted with it. So a species is kept in one spelling.
+pub fn todays_spelling(name: Str) -> Text { with_one_i(older_spelling(name)) }
+
+// What a name meant before names were looked up in the logbook. Reruns of the commands that were
+// given then depend on this, so it mustn't change.
+fn older_spelling(name: Str) -> Text {
+  visible = unicode.split_where(name, c => unicode.is_default_ignorable(c)).join("")
+  unicode.name_key(unicode.words(visible).join(" "))
+}
+
+// Turkish pairs I with ı and İ with i, and other languages pair I with i, so all four are kept as
+// i. In lower case, İ has become an i with a dot among its marks.
+fn with_one_i(lower_case: Str) -> Text {
+  var kept = "", is_on_i = false
+  for c in unicode.nfd(lower_case).chars {
+    if unicode.category(c) != :nonspacing_mark { is_on_i = c is 'i' | 'ı' }
+    if not (is_on_i and c == '\u{307}') {
+      kept.push_char(if c == 'ı' { 'i' } else { c })
+    }
+  }
+
+  unicode.nfc(kept)
+}
 
 // Every species that any entry holds, by today's spelling of it.
 type Spellings { held: Map<Text, List<Species>> }
@@ -44,10 +68,10 @@ fn Spellings.meaning(self, typed: Str) -> Species {
   if held is [only] { only } else { held.first_where(species => species == typed) else today }
 }
 
-// What an earlier release made of a name, unless it's typed exactly as the species that it means.
-fn Spellings.earlier_meaning(self, typed: Str) -> Species {
+// What an older release made of a name, unless it's typed exactly as the species that it means.
+fn Spellings.older_meaning(self, typed: Str) -> Species {
   meant = @meaning(typed)
-  if meant == typed { meant } else { earlier_spelling(typed) }
+  if meant == typed { meant } else { older_spelling(typed) }
 }
 
 pub fn haul(book: Logbook, options: HaulOptions) -> Haul {
@@ -63,10 +87,10 @@ fn weights(book: Logbook, listed: [Weight], entry: fn(Weights) -> Event) -> Weig
   spellings = Spellings.new(book)
 
   // If an earlier release saved this entry, it's still a repeat.
-  earlier = Map.of(listed, weight => (spellings.earlier_meaning(weight.typed), weight.kg))
+  earlier = Map.of(listed, weight => (spellings.older_meaning(weight.name.typed), weight.kg))
   if earlier.size == listed.size and book.number_of(entry(earlier)) is not none { return earlier }
 
-  meant = Map.of(listed, weight => (spellings.meaning(weight.typed), weight.kg))
+  meant = Map.of(listed, weight => (spellings.meaning(weight.name.typed), weight.kg))
   if meant.size < listed.size { fail ListedTwice {} }
   meant
 }
@@ -76,10 +100,33 @@ pub fn amend_options(book: Logbook, options: AmendOptions) -> AmendOptions {
   claim result == AmendOptions { ..options, changes: result.changes, off_slip: result.off_slip }
 
   spellings = Spellings.new(book)
-  meant = options.respelled(typed => spellings.meaning(typed))
+  meant = respelled(options, typed => spellings.meaning(typed))
 
   // If an earlier release carried this command out, it goes on meaning what it did then. Otherwise
   // its rerun would be counted again, under another spelling.
-  earlier = options.respelled(typed => earlier_spelling(typed))
+  earlier = respelled(options, typed => older_spelling(typed))
   if earlier != meant and versions.reruns_older_amendment(book, earlier) { earlier } else { meant }
+}
+
+// Gives each name the species that `spell` makes of it as it was typed.
+fn respelled(options: AmendOptions, spell: fn(Str) -> Species) -> AmendOptions {
+  AmendOptions {
+    ..options,
+    changes: options.changes.map(option => match option {
+      :move(source, target, weight) =>
+        ChangeOption.move(source, target, respelled_weight(weight, spell))
+      :reclassify(version, weight, right) =>
+        :reclassify(version, respelled_weight(weight, spell), respelled_name(right, spell))
+      :set(version, weight) => :set(version, respelled_weight(weight, spell))
+    }),
+    off_slip: options.off_slip.map(name => respelled_name(name, spell)),
+  }
+}
+
+fn respelled_weight(weight: Weight, spell: fn(Str) -> Species) -> Weight {
+  Weight { ..weight, name: respelled_name(weight.name, spell) }
+}
+
+fn respelled_name(name: SpeciesName, spell: fn(Str) -> Species) -> SpeciesName {
+  SpeciesName { ..name, species: spell(name.typed) }
 }

@@ -119,12 +119,12 @@ fn in_full(option: ChangeOption, book: Logbook, earlier: Map<Int, Revision>) -> 
     :move(source, target, weight) => :move(
       version(source, book, earlier),
       version(target, book, earlier),
-      weight.species,
+      weight.name.species,
       weight.kg,
     )
     :reclassify(name, weight, right) =>
-      :reclassify(version(name, book, earlier), weight.species, right.species, weight.kg)
-    :set(name, weight) => :set(version(name, book, earlier), weight.species, weight.kg)
+      :reclassify(version(name, book, earlier), weight.name.species, right.species, weight.kg)
+    :set(name, weight) => :set(version(name, book, earlier), weight.name.species, weight.kg)
   }
 }
 

@@ -30,16 +30,16 @@ pub spec fn is_in_full(
     :move(giver, taker, weight) => change is :move(source, target, species, kg)
       and is_meant(source, giver, book, earlier)
       and is_meant(target, taker, book, earlier)
-      and species == weight.species
+      and species == weight.name.species
       and kg == weight.kg
     :reclassify(name, weight, other) => change is :reclassify(version, wrong, right, kg)
       and is_meant(version, name, book, earlier)
-      and wrong == weight.species
+      and wrong == weight.name.species
       and right == other.species
       and kg == weight.kg
     :set(name, weight) => change is :set(version, species, kg)
       and is_meant(version, name, book, earlier)
-      and species == weight.species
+      and species == weight.name.species
       and kg == weight.kg
   }
 }
