@@ -36,9 +36,7 @@ pub data HaulOptions {
   latitude: Latitude,     // in decimal degrees, negative for south
   longitude: Longitude,   // in decimal degrees, negative for west
   weights: List<Weight>,  // the estimated catch, or none for an empty haul
-}
-  where gear_in < gear_out, "--gear-out has to be after --gear-in",
-    names_each_once(weights), "a species is listed twice"
+} where gear_in < gear_out, "--gear-out has to be after --gear-in"
 
 pub data SlipOptions {
   buyer: Legible,         // who weighed the catch
@@ -46,11 +44,7 @@ pub data SlipOptions {
   by: Legible?,           // who is correcting it
   reason: Legible?,       // why
   weights: List<Weight>,  // the weighed catch
-}
-  where not weights.is_empty(), "a slip needs at least one species",
-    names_each_once(weights), "a species is listed twice",
-    (replaces is none) == (by is none) and (by is none) == (reason is none),
-    "--replaces, --by and --reason go together"
+} where not weights.is_empty(), "a slip needs at least one species"
 
 pub data AmendOptions {
   by: Legible,  // who is amending the logbook
@@ -99,6 +93,23 @@ pub ChangeOption is cli.Cli {
   move as "--move FROM TO WEIGHT",
   reclassify as "--reclassify VERSION WEIGHT SPECIES",
   set as "--set VERSION WEIGHT"
+}
+
+// The first of these can also turn up once the logbook has been read, so it isn't a `where`, whose
+// message can't be shared. The second is here to be reported after it.
+pub table Mistake       | message: LogLine {
+  listed_twice          | "a species is listed twice"
+  incomplete_correction | "--replaces, --by and --reason go together"
+}
+
+// Fails with any Mistake that can be found without the logbook.
+pub fn Command.check_for_mistakes(self) {
+  if self is :haul(options) { spelling.check_listed_once(options.weights) }
+  if self is :slip(options) {
+    spelling.check_listed_once(options.weights)
+    is_begun = options.replaces is not none or options.by is not none or options.reason is not none
+    if is_begun and options.correction() is none { fail Mistake.incomplete_correction }
+  }
 }
 
 pub fn HaulOptions.haul(self, weights: Weights) -> Haul {
@@ -188,18 +199,4 @@ pub Weight is FromText {
     kg = try Kg.of(try (try digits).parse_digits(10))
     Weight { name: try SpeciesName.read(name), kg }
   }
-}
-
-// Every release has saved names as `name_key` leaves them. One that's typed like that may be a
-// species of its own in an older logbook, so it's tested again once the logbook has been read.
-fn names_each_once(weights: [Weight]) -> Bool {
-  names = weights.map(weight => {
-    if unicode.name_key(weight.name.typed) == weight.name.typed {
-      weight.name.typed
-    } else {
-      weight.name.species
-    }
-  })
-
-  Set.of(names).size == weights.size
 }

@@ -13,10 +13,10 @@ import reconcile/proportion { CannotShare }
 import reconcile/tolerance { all_agree, disagreements }
 import server/wal
 import ./amending
-import ./arguments { AmendOptions, Arguments, Command }
+import ./arguments { AmendOptions, Arguments, Command, Mistake }
 import ./history
 import ./report { Outcome }
-import ./spelling { ListedTwice }
+import ./spelling
 
 const refused: u8 = 1
 const disagrees: u8 = 1
@@ -102,6 +102,7 @@ fn run(folder: Path, command: Command) -> Outcome {
       and journal.note_count never called
   }
 
+  command.check_for_mistakes()
   match command {
     :new(options) => {
       journal.create(folder, options.tolerance)
@@ -152,7 +153,7 @@ fn main() -> u8 {
       DraftError(problem) => complain(refused, "refused: {report.draft_error(problem)}")
       ShareError(problem) => complain(refused, "refused: {report.share_error(problem)}")
       CannotShare(problem) => complain(refused, "refused: {report.cannot_share(problem)}")
-      ListedTwice(_) => cli.report(cli.invalid("haulbook", "a species is listed twice"))
+      Mistake(mistake) => cli.report(cli.invalid("haulbook", mistake.message))
       StorageError(problem) => complain(storage_failed, report.storage_error(problem))
     }
   }

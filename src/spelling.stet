@@ -6,10 +6,10 @@ import unicode
 import chain/entries { Event, Haul, Slip }
 import chain/logbook { Logbook }
 import reconcile/weights { Species, Weights }
-import ./arguments { AmendOptions, HaulOptions, ChangeOption, SlipOptions, SpeciesName, Weight }
+import ./arguments {
+  AmendOptions, ChangeOption, HaulOptions, Mistake, SlipOptions, SpeciesName, Weight,
+}
 import ./versions
-
-pub type ListedTwice {}
 
 // "SEA BASS" on a slip has to meet "Sea bass" in a haul, whatever spaces or invisible characters
 // were pasted with it. So a species is kept in one spelling.
@@ -86,13 +86,26 @@ pub fn slip(book: Logbook, options: SlipOptions) -> Slip {
 fn weights(book: Logbook, listed: [Weight], entry: fn(Weights) -> Event) -> Weights {
   spellings = Spellings.new(book)
 
-  // If an earlier release saved this entry, it's still a repeat.
-  earlier = Map.of(listed, weight => (spellings.older_meaning(weight.name.typed), weight.kg))
-  if earlier.size == listed.size and book.number_of(entry(earlier)) is not none { return earlier }
+  // If an older release saved this entry, it's still a repeat.
+  older: Weights? = by_species(listed, name => spellings.older_meaning(name.typed)) catch _ { none }
+  if older is some(saved) and book.number_of(entry(saved)) is not none { return saved }
 
-  meant = Map.of(listed, weight => (spellings.meaning(weight.name.typed), weight.kg))
-  if meant.size < listed.size { fail ListedTwice {} }
-  meant
+  by_species(listed, name => spellings.meaning(name.typed))
+}
+
+// Fails if two names are one species whatever the logbook holds. Every release has saved names as
+// `name_key` leaves them, so one that's typed like that may be a species of its own.
+pub fn check_listed_once(listed: [Weight]) {
+  _ = by_species(listed, name => {
+    if unicode.name_key(name.typed) == name.typed { name.typed } else { name.species }
+  })
+}
+
+// Puts each weight under the species that `spell` gives its name, and fails if two get the same.
+fn by_species(listed: [Weight], spell: fn(SpeciesName) -> Species) -> Weights {
+  spelled = Map.of(listed, weight => (spell(weight.name), weight.kg))
+  if spelled.size < listed.size { fail Mistake.listed_twice }
+  spelled
 }
 
 // The same options, with the species that their names mean.

@@ -77,6 +77,24 @@ test "a mistyped slip is corrected by one that names it" with scenarios {
   })
 }
 
+test "a haul's or a slip's first mistake is reported without reading the logbook" with scenarios {
+  on_laptop(() => {
+    expect_invalid("haul {first_tow.replace("T09", "T05")} cod=1 COD=2", "after --gear-in")
+    expect_invalid("haul {first_tow} cod=1 COD=2", "a species is listed twice")
+    expect_invalid("slip --buyer Quay cod=1 COD=2 --by Ann", "a species is listed twice")
+    for options in [
+      "--replaces 1",
+      "--by Ann",
+      "--reason typo",
+      "--replaces 1 --by Ann",
+      "--replaces 1 --reason typo",
+      "--by Ann --reason typo",
+    ] {
+      expect_invalid("slip --buyer Quay cod=1 {options}", "go together")
+    }
+  })
+}
+
 test "check compares each species with the slip" with scenarios {
   at_sea(cod_and_haddock, () => {
     expect_refused("check", "no landing slip has been entered")
