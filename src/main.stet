@@ -39,8 +39,8 @@ claim never uses files except [
   journal.note_count,
 ]
 
-// Names have to have been looked up in the logbook that's on disk, and an amendment drafted from
-// it.
+// Names have to have been looked up in the logbook that's on disk, which changes nothing but their
+// species, and an amendment drafted from it.
 spec fn is_asked_for(command: Command, event: Event) -> Bool {
   match command {
     :new(options) => event == :start(options.tolerance)

@@ -2,6 +2,8 @@
 //
 // An older release may have saved a species in a spelling that isn't today's, or in several.
 // Nothing recorded is respelled or merged, so it's the names that are typed which have to meet it.
+part spelling_rules
+
 import unicode
 import chain/entries { Event, Haul, Slip }
 import chain/logbook { Logbook }
@@ -75,10 +77,18 @@ fn Spellings.older_meaning(self, typed: Str) -> Species {
 }
 
 pub fn haul(book: Logbook, options: HaulOptions) -> Haul {
+  claim if succeeds {
+    result == options.haul(result.weights) and has_listed_kg(result.weights, options.weights)
+  }
+
   options.haul(weights(book, options.weights, caught => :haul(options.haul(caught))))
 }
 
 pub fn slip(book: Logbook, options: SlipOptions) -> Slip {
+  claim if succeeds {
+    result == options.slip(result.landed) and has_listed_kg(result.landed, options.weights)
+  }
+
   options.slip(weights(book, options.weights, landed => :slip(options.slip(landed))))
 }
 
@@ -103,6 +113,8 @@ pub fn check_listed_once(listed: [Weight]) {
 
 // Puts each weight under the species that `spell` gives its name, and fails if two get the same.
 fn by_species(listed: [Weight], spell: fn(SpeciesName) -> Species) -> Weights {
+  claim if succeeds { has_listed_kg(result, listed) }
+
   spelled = Map.of(listed, weight => (spell(weight.name), weight.kg))
   if spelled.size < listed.size { fail Mistake.listed_twice }
   spelled
@@ -110,7 +122,7 @@ fn by_species(listed: [Weight], spell: fn(SpeciesName) -> Species) -> Weights {
 
 // The same options, with the species that their names mean.
 pub fn amend_options(book: Logbook, options: AmendOptions) -> AmendOptions {
-  claim result == AmendOptions { ..options, changes: result.changes, off_slip: result.off_slip }
+  claim differs_only_in_species(result, options)
 
   spellings = Spellings.new(book)
   meant = respelled(options, typed => spellings.meaning(typed))
@@ -123,6 +135,8 @@ pub fn amend_options(book: Logbook, options: AmendOptions) -> AmendOptions {
 
 // Gives each name the species that `spell` makes of it as it was typed.
 fn respelled(options: AmendOptions, spell: fn(Str) -> Species) -> AmendOptions {
+  claim differs_only_in_species(result, options)
+
   AmendOptions {
     ..options,
     changes: options.changes.map(option => match option {
