@@ -5,13 +5,14 @@ import chain/logbook { Logbook, holds, keeps_hauls }
 import chain/share
 import ./arguments { AmendOptions }
 import ./versions
+import ./repeats
 import ./report { Outcome }
 
 // The amendment that a command asks for, once its species have been looked up.
 pub fn amendment(book: Logbook, options: AmendOptions) -> Amendment {
   claim if succeeds { result.by == options.by and result.reason == options.reason }
   claim if succeeds {
-    changes = versions.changes_in_full(book, options)
+    changes = repeats.resolve_versions(book, options)
     if options.share_request(changes) is some(request) {
       identical(result, share.amendment(book, request))
     } else {
@@ -22,21 +23,21 @@ pub fn amendment(book: Logbook, options: AmendOptions) -> Amendment {
   // A new amendment has the figures that the latest versions give, and saves the changes that it
   // was given. A rerun is never new.
   claim if succeeds and every number: Int { not holds(book, Event.amendment(result), number) } {
-    changes = versions.changes_in_full(book, options)
+    changes = repeats.resolve_versions(book, options)
     versions.are_in_full(changes, options, book, none)
-      and versions.is_rerun(result, book, options, changes)
+      and repeats.is_rerun(result, book, options, changes)
       and result.given == changes
   }
 
   claim every changes: List<Change> {
     if succeeds and any logged in book.amendments {
-      versions.is_rerun(logged.amendment, book, options, changes)
+      repeats.is_rerun(logged.amendment, book, options, changes)
     } {
       any logged in book.amendments { logged.amendment.matches(result) }
     }
   }
 
-  changes = versions.changes_in_full(book, options)
+  changes = repeats.resolve_versions(book, options)
   if options.share_request(changes) is some(request) {
     shared = share.amendment(book, request)
     prove if share.is_saved(book, shared) {
@@ -50,7 +51,7 @@ pub fn amendment(book: Logbook, options: AmendOptions) -> Amendment {
 
   revisions = draft.revise(book, changes)
   prove every logged in book.amendments {
-    if versions.is_rerun(logged.amendment, book, options, changes) {
+    if repeats.is_rerun(logged.amendment, book, options, changes) {
       logged.amendment.revisions == revisions
     }
   } by {
@@ -111,7 +112,7 @@ pub fn is_amended_once(
   // However it names its hauls, the second draft is an amendment that's already there.
   claim if succeeds { result }
 
-  changes = versions.changes_in_full(book, options)
+  changes = repeats.resolve_versions(book, options)
   first = amendment(book, options)
   if book.number_of(:amendment(first)) is not none { return proof_only(true) }
   var amended = copy book
@@ -127,7 +128,7 @@ pub fn is_amended_once(
   }
 
   proof draft.draft_lasts(added.share?.changed else added.revisions, book, amended, changes)
-  prove versions.is_rerun(amended.amendments[number - 1].amendment, amended, options, changes)
+  prove repeats.is_rerun(amended.amendments[number - 1].amendment, amended, options, changes)
   again = amendment(amended, options)
   proof_only(amended.number_of(:amendment(again)) is not none)
 }

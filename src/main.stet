@@ -15,8 +15,8 @@ import server/wal
 import ./amending
 import ./arguments { AmendOptions, Arguments, Command, Mistake }
 import ./history
+import ./repeats
 import ./report { Outcome }
-import ./spelling
 
 const refused: u8 = 1
 const disagrees: u8 = 1
@@ -44,11 +44,11 @@ claim never uses files except [
 spec fn is_asked_for(command: Command, event: Event) -> Bool {
   match command {
     :new(options) => event == :start(options.tolerance)
-    :haul(options) => last spelling.haul(book, given) returned meant
+    :haul(options) => last repeats.resolve_haul(book, given) returned meant
       and event == :haul(meant)
       and given == options
       and journal.was_opened(book)
-    :slip(options) => last spelling.slip(book, given) returned meant
+    :slip(options) => last repeats.resolve_slip(book, given) returned meant
       and event == :slip(meant)
       and given == options
       and journal.was_opened(book)
@@ -61,7 +61,7 @@ spec fn is_asked_for(command: Command, event: Event) -> Bool {
 }
 
 spec fn was_looked_up(given: AmendOptions, options: AmendOptions, book: Logbook) -> Bool {
-  last spelling.amend_options(of, typed) returned meant
+  last repeats.resolve_species(of, typed) returned meant
     and identical(of, book)
     and identical(typed, options)
     and identical(meant, given)
@@ -108,14 +108,16 @@ fn run(folder: Path, command: Command) -> Outcome {
       journal.create(folder, options.tolerance)
       Outcome { output: report.started(options.tolerance) }
     }
-    :haul(options) => confirm(journal.record(folder, book => :haul(spelling.haul(book, options))))
-    :slip(options) => confirm(journal.record(folder, book => :slip(spelling.slip(book, options))))
+    :haul(options) =>
+      confirm(journal.record(folder, book => :haul(repeats.resolve_haul(book, options))))
+    :slip(options) =>
+      confirm(journal.record(folder, book => :slip(repeats.resolve_slip(book, options))))
     :amend(options) if options.preview => {
       book = journal.read(folder)
-      amending.preview(book, spelling.amend_options(book, options))
+      amending.preview(book, repeats.resolve_species(book, options))
     }
     :amend(options) => confirm(journal.record(folder, book => {
-      :amendment(amending.amendment(book, spelling.amend_options(book, options)))
+      :amendment(amending.amendment(book, repeats.resolve_species(book, options)))
     }))
     :check => check_logbook(journal.read(folder))
     :show => Outcome { output: report.hauls(journal.read(folder)) }

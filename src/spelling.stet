@@ -5,20 +5,16 @@
 part spelling_rules
 
 import unicode
-import chain/entries { Event, Haul, Slip }
 import chain/logbook { Logbook }
 import reconcile/weights { Species, Weights }
-import ./arguments {
-  AmendOptions, ChangeOption, HaulOptions, Mistake, SlipOptions, SpeciesName, Weight,
-}
-import ./versions
+import ./arguments { AmendOptions, ChangeOption, Mistake, SpeciesName, Weight }
 
 // "SEA BASS" on a slip has to meet "Sea bass" in a haul, whatever spaces or invisible characters
 // were pasted with it. So a species is kept in one spelling.
 pub fn todays_spelling(name: Str) -> Text { with_one_i(older_spelling(name)) }
 
-// What a name meant before names were looked up in the logbook. Reruns of the commands that were
-// given then depend on this, so it mustn't change.
+// What a name meant before names were looked up in the logbook. The commands that were given then
+// are known again by this, so it mustn't change.
 fn older_spelling(name: Str) -> Text {
   visible = unicode.split_where(name, c => unicode.is_default_ignorable(c)).join("")
   unicode.name_key(unicode.words(visible).join(" "))
@@ -39,9 +35,9 @@ fn with_one_i(lower_case: Str) -> Text {
 }
 
 // Every species that any entry holds, by today's spelling of it.
-type Spellings { held: Map<Text, List<Species>> }
+pub type Spellings { held: Map<Text, List<Species>> }
 
-fn Spellings.new(book: Logbook) -> Spellings {
+pub fn Spellings.new(book: Logbook) -> Spellings {
   var found = Set<Species>()
   for chain in book.hauls {
     for species, _ in chain.at_sea.weights { found.add(species) }
@@ -63,44 +59,27 @@ fn Spellings.new(book: Logbook) -> Spellings {
 }
 
 // A new entry only adds spellings that this has given, so a name never comes to mean another one.
-// That's what keeps a rerun from being taken for a new command.
+// That's what keeps a command that's given again from being taken for a new one.
 fn Spellings.meaning(self, typed: Str) -> Species {
   today = todays_spelling(typed)
   held = @held.get(today) else return today
   if held is [only] { only } else { held.first_where(species => species == typed) else today }
 }
 
-// What an older release made of a name, unless it's typed exactly as the species that it means.
-fn Spellings.older_meaning(self, typed: Str) -> Species {
-  meant = @meaning(typed)
-  if meant == typed { meant } else { older_spelling(typed) }
+// A haul's or a slip's weights, under the species that their names mean.
+pub fn Spellings.weights(self, listed: [Weight]) -> Weights {
+  by_species(listed, name => @meaning(name.typed))
 }
 
-pub fn haul(book: Logbook, options: HaulOptions) -> Haul {
-  claim if succeeds {
-    result == options.haul(result.weights) and has_listed_kg(result.weights, options.weights)
+// The same as an older release read them, unless a name is typed exactly as the species that it
+// means. Returns none if two names are then one species.
+pub fn Spellings.older_weights(self, listed: [Weight]) -> Weights? {
+  by_species(listed, name => {
+    meant = @meaning(name.typed)
+    if meant == name.typed { meant } else { older_spelling(name.typed) }
+  }) catch _ {
+    none
   }
-
-  options.haul(weights(book, options.weights, caught => :haul(options.haul(caught))))
-}
-
-pub fn slip(book: Logbook, options: SlipOptions) -> Slip {
-  claim if succeeds {
-    result == options.slip(result.landed) and has_listed_kg(result.landed, options.weights)
-  }
-
-  options.slip(weights(book, options.weights, landed => :slip(options.slip(landed))))
-}
-
-// `entry` makes the haul or the slip that has these weights.
-fn weights(book: Logbook, listed: [Weight], entry: fn(Weights) -> Event) -> Weights {
-  spellings = Spellings.new(book)
-
-  // If an older release saved this entry, it's still a repeat.
-  older: Weights? = by_species(listed, name => spellings.older_meaning(name.typed)) catch _ { none }
-  if older is some(saved) and book.number_of(entry(saved)) is not none { return saved }
-
-  by_species(listed, name => spellings.meaning(name.typed))
 }
 
 // Fails if two names are one species whatever the logbook holds. Every release has saved names as
@@ -120,17 +99,14 @@ fn by_species(listed: [Weight], spell: fn(SpeciesName) -> Species) -> Weights {
   spelled
 }
 
-// The same options, with the species that their names mean.
-pub fn amend_options(book: Logbook, options: AmendOptions) -> AmendOptions {
-  claim differs_only_in_species(result, options)
+// An amendment's options, with the species that their names mean.
+pub fn Spellings.amend_options(self, options: AmendOptions) -> AmendOptions {
+  respelled(options, typed => @meaning(typed))
+}
 
-  spellings = Spellings.new(book)
-  meant = respelled(options, typed => spellings.meaning(typed))
-
-  // If an earlier release carried this command out, it goes on meaning what it did then. Otherwise
-  // its rerun would be counted again, under another spelling.
-  earlier = respelled(options, typed => older_spelling(typed))
-  if earlier != meant and versions.reruns_older_amendment(book, earlier) { earlier } else { meant }
+// The same as an older release read them.
+pub fn older_amend_options(options: AmendOptions) -> AmendOptions {
+  respelled(options, typed => older_spelling(typed))
 }
 
 // Gives each name the species that `spell` makes of it as it was typed.
