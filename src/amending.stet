@@ -2,7 +2,6 @@
 import chain/draft
 import chain/entries { Amendment, Change, Entry, Event }
 import chain/logbook { Logbook, holds, keeps_hauls }
-import chain/share
 import ./arguments { AmendOptions }
 import ./versions
 import ./repeats
@@ -14,7 +13,7 @@ pub fn amendment(book: Logbook, options: AmendOptions) -> Amendment {
   claim if succeeds {
     changes = repeats.resolve_versions(book, options)
     if options.share_request(changes) is some(request) {
-      identical(result, share.amendment(book, request))
+      identical(result, repeats.resolve_share(book, request))
     } else {
       result.share is none and identical(result.revisions, draft.revise(book, changes))
     }
@@ -39,13 +38,13 @@ pub fn amendment(book: Logbook, options: AmendOptions) -> Amendment {
 
   changes = repeats.resolve_versions(book, options)
   if options.share_request(changes) is some(request) {
-    shared = share.amendment(book, request)
-    prove if share.is_saved(book, shared) {
+    shared = repeats.resolve_share(book, request)
+    prove if repeats.is_saved(book, shared) {
       any number: Int { holds(book, Event.amendment(shared), number) }
     }
 
-    prove share.is_saved(book, shared) or versions.are_in_full(changes, options, book, none)
-    prove share.is_saved(book, shared) or versions.are_in_full(changes, options, book, shared)
+    prove repeats.is_saved(book, shared) or versions.are_in_full(changes, options, book, none)
+    prove repeats.is_saved(book, shared) or versions.are_in_full(changes, options, book, shared)
     return shared
   }
 

@@ -30,3 +30,7 @@ pub spec fn is_rerun(
 ) -> Bool {
   are_in_full(changes, options, book, saved) and asks_for(saved, book, options, changes)
 }
+
+pub spec fn is_saved(book: Logbook, made: Amendment) -> Bool {
+  any logged in book.amendments { identical(logged.amendment, made) }
+}

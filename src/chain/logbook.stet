@@ -147,7 +147,8 @@ pub fn Logbook.latest_weights(self) -> List<Weights> {
 }
 
 // Returns the number of an earlier entry that's the same as this one. Someone who isn't sure that
-// an entry was saved can make it again, and it's then confirmed and not added.
+// an entry was saved can make it again, and it's then confirmed and not added. This is the last of
+// the steps that src/repeats.stet lists.
 pub fn Logbook.number_of(self, event: Event) -> Int? {
   // Only an entry that's in the logbook counts as a repeat, and every such entry does.
   claim if result is some(number) { holds(self, event, number) }

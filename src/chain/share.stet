@@ -23,78 +23,29 @@ pub data Request {
 
 pub type ShareError = not_in_force(slip: Int, in_force: Int) | nothing_to_share
 
-// Returns the amendment that this request has already made, or else a new one.
-pub fn amendment(book: Logbook, request: Request) -> Amendment {
-  // Whether it's new or a repeat, it records this request.
-  claim if succeeds {
-    result.by == request.by
-      and result.reason == request.reason
-      and result.share is some(share)
-      and is_record_of(share, book, request)
-  }
-
-  claim if succeeds {
-    is_saved(book, result)
-      or last new_amendment(of) returned made and identical(of, book) and identical(made, result)
-  }
-
-  // A new one replaces each version that a change names.
-  claim if succeeds and not is_saved(book, result) and result.share is some(share) {
-    every haul, named in share.changed { result.revisions.get(haul)?.replaces == named.replaces }
-  }
-
-  // A request that has made its amendment never makes another.
-  claim if succeeds
-      and any logged in book.amendments { is_made_for(logged.amendment, book, request) } {
-    is_saved(book, result)
-  }
-
-  claim if succeeds and not is_saved(book, result) {
-    is_made_for(result, book, request) and result.given == request.changes
-  }
-
-  asked = asked_for(book, request)
-  for at, logged in book.amendments {
-    invariant every done in 0..at {
-      not is_made_for(book.amendments[done].amendment, book, request)
-    }
-
-    proof draft.only_one_draft(
-      asked.changed,
-      (logged.amendment.share else asked).changed,
-      book,
-      request.changes,
-    )
-    if repeats(logged.amendment, request.by, request.reason, asked) { return logged.amendment }
-  }
-
-  new_amendment(book, request, asked)
-}
-
-// Whether this request asks for what an earlier amendment did. Fails if its changes can't be made.
-pub fn is_repeat(book: Logbook, earlier: Amendment, request: Request) -> Bool {
-  claim (succeeds and result) == is_made_for(earlier, book, request)
-
-  asked = asked_for(book, request)
-  proof draft.only_one_draft(
-    asked.changed,
-    (earlier.share else asked).changed,
-    book,
-    request.changes,
-  )
-  repeats(earlier, request.by, request.reason, asked)
-}
-
-fn asked_for(book: Logbook, request: Request) -> Share {
+// What a share's amendment keeps of its request. Fails if the changes can't be made.
+pub fn asked_for(book: Logbook, request: Request) -> Share {
   claim if succeeds {
     is_record_of(result, book, request) and result.off_slip == request.off_slip
   }
 
   claim if succeeds { is_made_by(result.changed, book, request.changes) }
 
+  // That's all it takes to tell whether an amendment is the share that this request asks for.
+  claim every made: Amendment {
+    is_made_for(made, book, request) == (succeeds and is_same_share(made, request, result))
+  }
+
+  changed = make_changes(book, request.changes)
+  prove every other: Draft {
+    is_made_by(other, book, request.changes) == (other == changed)
+  } by {
+    draft.only_one_draft(changed, other, book, request.changes)
+  }
+
   Share {
     slip: request.slip,
-    changed: make_changes(book, request.changes),
+    changed,
     kept: request.kept,
     set: request.changes.filter_map(change => figure_set_by(change)),
     off_slip: request.off_slip,
@@ -106,30 +57,15 @@ fn figure_set_by(change: Change) -> (Int, Species)? {
   (version.haul, species)
 }
 
-fn fixed_by(share: Share) -> Fixed {
+pub fn fixed_by(share: Share) -> Fixed {
   claim every haul: Int { result.hauls.has(haul) == share.kept.has(haul) }
   claim every figure: (Int, Species) { result.figures.has(figure) == share.set.has(figure) }
 
   Fixed { hauls: Set.of(share.kept), figures: Set.of(share.set) }
 }
 
-fn repeats(earlier: Amendment, by: Words, reason: Words, asked: Share) -> Bool {
-  claim result
-    == (earlier.by == by
-      and earlier.reason == reason
-      and earlier.share is some(made)
-      and asks_the_same(made, asked))
-
-  share = earlier.share else return false
-  earlier.by == by
-    and earlier.reason == reason
-    and share.slip == asked.slip
-    and share.changed == asked.changed
-    and fixed_by(share) == fixed_by(asked)
-    and share.off_slip.all(species => asked.off_slip.has(species))
-}
-
-fn new_amendment(book: Logbook, request: Request, asked: Share) -> Amendment {
+// `asked` is what `asked_for` made of the request.
+pub fn new_amendment(book: Logbook, request: Request, asked: Share) -> Amendment {
   claim if succeeds {
     result.by == request.by
       and result.reason == request.reason

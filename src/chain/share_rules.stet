@@ -32,8 +32,12 @@ pub spec fn is_made_for(made: Amendment, book: Logbook, request: Request) -> Boo
     and has_options_of(share, request)
 }
 
-spec fn asks_the_same(made: Share, asked: Share) -> Bool {
-  made.slip == asked.slip
+// The same, given what the request's changes have made.
+pub spec fn is_same_share(amendment: Amendment, request: Request, asked: Share) -> Bool {
+  amendment.by == request.by
+    and amendment.reason == request.reason
+    and amendment.share is some(made)
+    and made.slip == asked.slip
     and made.changed == asked.changed
     and (every haul: Int { made.kept.has(haul) == asked.kept.has(haul) })
     and (every figure: (Int, Species) { made.set.has(figure) == asked.set.has(figure) })
@@ -42,8 +46,4 @@ spec fn asks_the_same(made: Share, asked: Share) -> Bool {
 
 pub spec fn differs(before: Weights, after: Weights) -> Bool {
   any species: Species { (before.get(species) else 0) != (after.get(species) else 0) }
-}
-
-pub spec fn is_saved(book: Logbook, made: Amendment) -> Bool {
-  any logged in book.amendments { identical(logged.amendment, made) }
 }
