@@ -3,9 +3,9 @@ import chain/draft
 import chain/entries { Amendment, Change, Entry, Event }
 import chain/logbook { Logbook, holds, keeps_hauls }
 import ./arguments { AmendOptions }
-import ./versions
 import ./repeats
 import ./report { Outcome }
+import ./versions
 
 // The amendment that a command asks for, once its species have been looked up.
 pub fn amendment(book: Logbook, options: AmendOptions) -> Amendment {

@@ -95,8 +95,9 @@ pub ChangeOption is cli.Cli {
   set as "--set VERSION WEIGHT"
 }
 
-// The first of these can also turn up once the logbook has been read, so it isn't a `where`, whose
-// message can't be shared. The second is here to be reported after it.
+// A species can also turn out to be listed twice once the logbook has been read, and a `where`
+// couldn't share its message with that. An incomplete correction is here so that it's reported
+// second.
 pub table Mistake       | message: LogLine {
   listed_twice          | "a species is listed twice"
   incomplete_correction | "--replaces, --by and --reason go together"
@@ -104,6 +105,11 @@ pub table Mistake       | message: LogLine {
 
 // Fails with any Mistake that can be found without the logbook.
 pub fn Command.check_for_mistakes(self) {
+  claim if succeeds and self is :slip(options) {
+    (options.replaces is none) == (options.by is none)
+      and (options.by is none) == (options.reason is none)
+  }
+
   if self is :haul(options) { spelling.check_listed_once(options.weights) }
   if self is :slip(options) {
     spelling.check_listed_once(options.weights)

@@ -73,6 +73,9 @@ fn run(folder: Path, command: Command) -> Outcome {
   claim before journal.append(_, entry) { is_asked_for(command, entry.event) }
   claim before report.confirmation(receipt) { is_asked_for(command, receipt.event) }
 
+  // A command with a mistake in it saves nothing.
+  claim before journal.append(_, _) { Command.check_for_mistakes returned _ }
+
   // `new` only succeeds if the journal has started a logbook with its tolerance.
   claim if succeeds and command is :new(options) {
     journal.create(tolerance: options.tolerance) returned _
