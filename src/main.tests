@@ -1,7 +1,36 @@
 // Whole trips through the real main. The folder scenes has a file for each subject.
 import server/scenarios { CommandResult, run_command }
 import ./scenes/helpers {
-  expect_refused, first_tow, ok, on_laptop, replaced_slip_warning, start_logbook,
+  after_landing, changes_in_history, cod_and_haddock, expect_refused, first_tow, latest_versions,
+  ok, on_laptop, replaced_slip_warning, start_logbook,
+}
+
+test "the trip in README.md runs as it's shown" with scenarios {
+  share = "amend --by Ann --reason 'Weighed on the quay' --share 1"
+  after_landing(cod_and_haddock, () => {
+    expect run_command("trip check").exit_code == 1
+    expect ok("{share} --preview") == """
+      preview: nothing saved
+      1.2 replaces 1.1: cod 300 -> 252, haddock 80 -> 110
+      2.2 replaces 2.1: cod 200 -> 168, haddock 40 -> 55
+
+      """
+    expect ok(share) == "confirmed: amendment 1 (1.2 replaces 1.1, 2.2 replaces 2.1)\n"
+    expect changes_in_history(1)
+      == ["changed: cod 300 -> 252, haddock 80 -> 110", "shared in proportion: cod, haddock"]
+    expect run_command("trip check").exit_code == 0
+
+    for command in [
+      "amend --by Ann --reason 'Sorted again' --reclassify 1.2 cod=10 haddock --set 2.2 cod=170",
+      "amend --by office --reason 'A box was mislabeled' --move 1 2 cod=10",
+      "slip --replaces 1 --by office --reason Typo --buyer 'Quay Fish' cod=480 haddock=165",
+      "amend --by office --reason 'The slip was corrected' --share 2 --keep 2",
+    ] {
+      _ = ok(command)
+    }
+
+    expect latest_versions() == ["1.5 cod=300 haddock=120", "2.4 cod=180 haddock=55"]
+  })
 }
 
 test "a trip is reconciled with a corrected slip, to the edge of its tolerance" with scenarios {
