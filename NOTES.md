@@ -19,78 +19,60 @@
    exact proportion, and sharing never changes a fixed figure.
 10. A preview saves nothing, and shows just what the same command would then save.
 
-## Other rules
+## Other rules for entries
 - A tolerance is from 0 to 100, with up to two decimal places. A position has up to six.
-- The tolerance is given when a trip's logbook is made, and can't be changed.
+- `new` can be repeated with the same tolerance until the logbook has a haul.
 - The margin is rounded down, so it never exceeds the percentage: 10% of 199 kg allows 19 kg either
   way. A total exactly on the margin is accepted.
-- The hauls may hold a species that isn't on the slip, and an amendment may move weight to one.
-  `check` marks it "not on the slip", and passes. Only a share asks about it. To hold a species to
-  nothing, put it on the slip at 0 kg.
-- A species is any name without `=` or a control character. It's kept in lower case (`ß` as `ss`),
-  with single spaces and no invisible characters, so `SEA  BASS` and `sea bass` are the same. It
-  can't be listed twice in one haul or slip, though two spellings that an older logbook holds can
+- The gear has to come out after it went in, and even a time in the future is accepted. Hauls may
+  overlap, as lines and pots do, may be entered in any order, and may have caught nothing.
+- A slip needs at least one species. `check` marks one that it lacks as "not on the slip". To hold a
+  species to nothing, put it on the slip at 0 kg.
+- An amendment can't take a weight below 0 at any step. A species that it brings to 0 kg is no
+  longer listed in that haul.
+- A buyer, an author or a reason needs more than spaces, control characters and invisible ones.
+- The time of an entry is shown in UTC, and decides nothing.
+
+## Other rules for species
+- A species is any name that has something visible, and no `=` or control character. `ß` is kept as
+  `ss`.
+- A species can't be listed twice in one haul or slip. Two spellings that an older logbook holds can
   both be listed, if each is typed exactly.
 - A logbook holds a spelling if any version of a haul or any slip lists it, even at 0 kg or after
   it has been replaced. "Typed exactly" means character for character, so case counts.
-- A haul or a slip is also a repeat if it's one with `İ`, `ı` and `i` kept apart, as earlier releases
-  kept them. An older one whose names now mean other species is refused, and never added again.
-- A name with nothing visible is a mistake on the command line, even if the first release logged it.
-- A buyer, an author or a reason needs more than spaces, control characters and invisible ones.
-- The gear has to come out after it went in. Hauls may overlap, as lines and pots do, may be entered
-  in any order, and may have caught nothing.
-- A haul's times and position can't be amended, and even a time in the future is accepted. A haul
-  that's entered again with the right time is a second haul, and the first counts until an amendment
-  sets its weights to 0.
-- A haul's weights can be amended, even so that its total changes, but only after landing.
-- A slip needs at least one haul and one species. Once it's entered, a forgotten haul can't be added.
-- A slip is corrected by one that names it and gives an author and a reason. Both stay in the history.
-- A corrected slip is accepted even if the hauls no longer agree with it. Earlier amendments stand,
-  and later ones are judged by the new slip.
-- An amendment has to change each haul that it names, and can't take a weight below 0 at any step.
-  A species that it brings to 0 kg is no longer listed in that haul.
-- An entry that's the same as an earlier one is confirmed under its first number, and not added.
-  It warns only if it's a slip that has been corrected, or an amendment that made a version which
-  has been replaced. So a haul never warns, nor does a share whose slip alone has been corrected.
-- `new` can be repeated with the same tolerance until the logbook has a haul.
-- The time of an entry comes from the laptop's clock. It's shown in UTC, and decides nothing.
-- A log that has fewer entries than logbook.count says is refused by every command, and left as it
-  is. Removing that file accepts the loss. If it can't be written, the entry is still confirmed,
-  with a warning.
-- If logbook.count is missing or damaged, each command warns and goes on, with its usual exit code.
-- The log's files can be read only by the user who made them. logbook.count holds only a number, and
-  has the usual permissions.
 
 ## Other rules for a haul's number alone
-- `--move`, `--reclassify` and `--set` take `2` for haul 2's latest version, as it is before the
-  command. The forms can be mixed. `2` with any other version of haul 2 is refused as two versions.
-- A command is a repeat if it would be one with the versions that an earlier amendment replaced in
-  place of its numbers, and it has the changes that that amendment was given, each as many times.
-  That holds whatever has been entered since. It's confirmed as the first such amendment.
-- The same short command, by one author for one reason, is one box, even if its versions were first
-  given in full.
+- `2` is haul 2's latest version as it is before the command. `2` with any other version of haul 2
+  is refused as two versions.
 - A number that no haul has is refused before any change is tried. One that's too large to read is a
   mistake on the command line, as it is in a version.
 
 ## Other rules for shares and previews
-- `amend --share SLIP` is one amendment, and SLIP has to be in force. Any changes are made first.
-  Each species on the slip that's then outside the tolerance is brought to its landed weight.
-- All the figures of a `--keep` haul are fixed, and so is each that a `--set` names, as it stands
-  after all the changes. A change may name a haul that's kept.
+- A figure that a `--set` names is fixed as it stands after all the changes. A change may name a
+  haul that's kept.
 - A `--set` may fix a figure at the weight that it already has, if the sharing changes something
   else in that haul. If it doesn't, the share is refused, and `--keep` is the way to fix a whole haul.
-- The landed weight, less the fixed figures, goes to the other hauls in proportion to what they have
-  of the species. Shares are rounded down, and the kilograms left over go one each to the largest
-  remainders, and on a tie to the lower haul number.
-- A share is refused if a species' fixed figures exceed its landed weight, if weight is left and no
-  other haul has any, or if the hauls hold more than 0 kg of a species that's neither on the slip
-  nor named by `--off-slip`. One message names all of those species.
-- Only hauls that end up different get a version, and they're listed in haul order. A share that
-  changes no haul is refused, and so is one that keeps a haul that doesn't exist.
+- A share that's refused names every species that's in the way, in one message. A species that the
+  hauls list only at 0 kg needs no `--off-slip`.
+- A share that changes no haul is refused.
+- `history` says `shared in proportion:` of each species whose weight the sharing changed, compared
+  with what the changes left. If that undid a change, the species isn't in `changed:`.
+- A preview and a share's confirmation list hauls in haul order. Any other confirmation lists them
+  as they were named.
+- A preview only reads, so it can't tell whether the disk would take the amendment.
+
+## Other rules for repeats
+- A repeat is confirmed under the number of the first entry that it's the same as.
+- With a number alone, a repeat has to give each of the earlier amendment's changes as many times.
 - A share is a repeat if an earlier one had the same author, reason, slip and fixed figures, and its
   changes gave the same versions the same weights. The order of the options doesn't matter, nor does
   an `--off-slip` that the first share didn't need.
-- `history` says `shared in proportion:` of each species whose weight the sharing changed, compared
-  with what the changes left. If that undid a change, the species isn't in `changed:`.
-- `--preview` lists hauls in haul order, though without `--share` the confirmation lists them as they
-  were named. It only reads, so it can't tell whether the disk would take the amendment.
+- A haul or a slip is also a repeat if it's one with `İ`, `ı` and `i` kept apart, as older releases
+  kept them. An older one whose names now mean other species is refused, and never added again.
+- A repeated haul never warns, nor does a share whose slip alone has been corrected.
+
+## Other rules for the files
+- A log that has fewer entries than logbook.count says is refused by every command, which doesn't
+  change it. Removing logbook.count accepts the loss.
+- The log's files can be read only by the user who made them. logbook.count holds only a number, and
+  has the usual permissions.
