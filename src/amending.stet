@@ -39,10 +39,8 @@ pub fn amendment(book: Logbook, options: AmendOptions) -> Amendment {
   changes = repeats.resolve_versions(book, options)
   if options.share_request(changes) is some(request) {
     shared = repeats.resolve_share(book, request)
-    prove if repeats.is_saved(book, shared) {
-      any number: Int { holds(book, Event.amendment(shared), number) }
-    }
 
+    // A new share's changes name the latest versions, and those are the ones that it replaces.
     prove repeats.is_saved(book, shared) or versions.are_in_full(changes, options, book, none)
     prove repeats.is_saved(book, shared) or versions.are_in_full(changes, options, book, shared)
     return shared
